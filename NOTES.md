@@ -1,0 +1,17 @@
+# Notes
+
+## Open questions about the spec
+- **Who hands out tokens?** Whoever issues a fitter's token can sign in as that fitter, so a supervisor who did would be able to read measurements. Accounts therefore belong to an administrator, who holds `ADMIN_TOKEN` and can do nothing else. The administrator has to be trusted, as whoever runs the database does.
+- **Is a garment shared between productions?** Scene times are seconds from the top of the show, since a production plays many nights. So a garment belongs to one production, and nothing notices one coat that's registered in two productions which play on the same night.
+- **Who is "the responsible fitter" of an actor who has several?** The first in the supervisor's list.
+- **Which scenes are "nearby"?** Those whose change has at most five minutes to spare, unless the query gives another limit. Going by the gap alone would hide a nine-minute change in a ten-minute gap.
+- **How long does a change of several garments take?** The sum of their times, since an actor handles one garment at a time. A fitter's help doesn't shorten it.
+
+## Rules that must always hold
+1. A garment is never on two people at once, even if two designers save at the same moment.
+2. An actor always has the time to take off one scene's garments and put on the next one's.
+3. A garment that passes between actors always has the time to come off one and go on the other.
+4. A refused edit changes nothing.
+5. Only an actor's current fitters see that actor's measurements and fitting notes, in any reply.
+6. Only designers change a production, and only a supervisor assigns fitters.
+7. The quick-change report leaves out no quick change, and its time to spare is really there.

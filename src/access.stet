@@ -1,0 +1,65 @@
+// Who is calling, and which rows they may reach. A statement takes each table from one of these
+// functions, and each asks for the kind of caller who may use it, so a handler can't skip a check.
+
+import error
+import json { Json }
+import keys
+import sql { Row }
+import server/auth
+import server/http { SignedIn }
+import server/tables
+import server/verbs { NoDatabase }
+
+// ## Signing in
+
+// No role includes another. In particular, a supervisor can't do what a fitter can.
+pub type Role = designer | fitter | supervisor
+pub Role is Json
+pub Role is Row
+
+// The library knows a role by its number. The administrator has no account, and no Role.
+const admin_number = Role.all.size
+
+data TokenOwner is Row { id: Int, role: Role }
+
+// The administrator's token is a setting. Every other is stored, as its hash.
+pub fn sign_in(request: http.SignInRequest, admin_token: keys.Key) -> auth.SignIn<Text> {
+  proof = auth.verify_key("ADMIN_TOKEN", request.bearer(), admin_token) catch e {
+    return auth.key_unavailable(e)
+  }
+
+  if proof is not none {
+    return auth.by_proof_lookup(proof, _ => :found("admin", admin_number))
+  }
+
+  auth.by_hash(request.bearer(), hash => {
+    owner = Accounts.whole().find_by_token<TokenOwner>("token_hash", hash) else return :unknown
+    :found("{owner.id}", Int(owner.role))
+  })
+}
+
+// ## Callers
+// A handler's first parameter is one of these.
+
+// Hands out tokens. That isn't the supervisor's job, because whoever issues a fitter's token could
+// use it to read measurements.
+pub check Admin {}
+
+pub Admin is verbs.Caller<Text> {
+  checks = ["admin"]
+  fn admit(take by: SignedIn<Text>, _given: (), edit _tx: NoDatabase) -> Admin {
+    if by.role != admin_number { fail error.forbidden("only the administrator may do that") }
+    Admin {}
+  }
+}
+
+// ## Accounts
+
+pub type Accounts {}
+
+Accounts is tables.Shared {
+  name = "account"
+  fixed = ["role"]
+}
+
+pub fn accounts_to_edit(_: Admin) -> sql.Writable<Accounts, sql.Everyone> { Accounts.rows() }

@@ -1,0 +1,43 @@
+const coat = Garment { id: 1, take_off: 10, put_on: 20 }
+const gown = Garment { id: 2, take_off: 60, put_on: 90 }
+const hat = Garment { id: 3, take_off: 2, put_on: 3 }
+const ann = 1
+const bo = 2
+
+fn wears(actor_id: Int, starts: Seconds, ends: Seconds, garments: [Garment]) -> Appearance {
+  Appearance { actor_id, scene_id: starts, starts, ends, garments: copy garments }
+}
+
+// Returns each change as (from, to, time to spare).
+fn spares(appearances: [Appearance]) -> List<(Int, Int, Int)> {
+  changes(appearances).map(change => (Int(change.from), Int(change.to), change.spare()))
+}
+
+expect changes([]).is_empty()
+expect changes([wears(ann, 0, 100, [coat])]).is_empty()
+
+test "a change takes the time of all that comes off and all that goes on" {
+  expect changes([wears(ann, 0, 100, [coat, hat]), wears(ann, 300, 400, [gown])]) == [
+    Change { from: 0, to: 1, take_off: [coat, hat], put_on: [gown], available: 200, needed: 102 },
+  ]
+}
+
+test "a garment that stays on takes no time" {
+  expect spares([wears(ann, 0, 100, [gown, hat]), wears(ann, 102, 200, [gown])]) == [(0, 1, 0)]
+  expect spares([wears(ann, 0, 100, [gown]), wears(ann, 100, 200, [gown])]) == [(0, 1, 0)]
+}
+
+test "an actor can change during a scene that they aren't in" {
+  show = [wears(ann, 0, 100, [coat]), wears(bo, 100, 200, [hat]), wears(ann, 200, 300, [gown])]
+  expect spares(show) == [(0, 2, 0)]
+}
+
+test "an actor has no time for two scenes that overlap, even in one costume" {
+  expect spares([wears(ann, 0, 100, [hat]), wears(ann, 99, 200, [hat])]) == [(0, 1, -1)]
+}
+
+test "a garment that's lent between two scenes has to come off and go on again" {
+  show = [wears(ann, 0, 100, [coat]), wears(bo, 200, 300, [coat]), wears(ann, 400, 500, [coat])]
+  expect changes(show)
+    .has(Change { from: 0, to: 2, take_off: [coat], put_on: [coat], available: 300, needed: 30 })
+}

@@ -14,4 +14,4 @@
 4. A refused edit changes nothing.
 5. Only an actor's current fitters see that actor's measurements and fitting notes, in any reply.
 6. Only designers change a production, and only a supervisor assigns fitters.
-7. The quick-change report leaves out no quick change, and its time to spare is really there.
+7. The quick-change report leaves out no quick change, and gives the right time to spare for each.

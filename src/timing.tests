@@ -3,6 +3,7 @@ const gown = Garment { id: 2, take_off: 60, put_on: 90 }
 const hat = Garment { id: 3, take_off: 2, put_on: 3 }
 const ann = 1
 const bo = 2
+const cy = 3
 
 fn wears(actor_id: Int, starts: Seconds, ends: Seconds, garments: [Garment]) -> Appearance {
   Appearance { actor_id, scene_id: starts, starts, ends, garments: copy garments }
@@ -18,7 +19,15 @@ expect changes([wears(ann, 0, 100, [coat])]).is_empty()
 
 test "a change takes the time of all that comes off and all that goes on" {
   expect changes([wears(ann, 0, 100, [coat, hat]), wears(ann, 300, 400, [gown])]) == [
-    Change { from: 0, to: 1, take_off: [coat, hat], put_on: [gown], available: 200, needed: 102 },
+    Change {
+      kind: :costume_change,
+      from: 0,
+      to: 1,
+      take_off: [coat, hat],
+      put_on: [gown],
+      available: 200,
+      needed: 102,
+    },
   ]
 }
 
@@ -38,6 +47,50 @@ test "an actor has no time for two scenes that overlap, even in one costume" {
 
 test "a garment that's lent between two scenes has to come off and go on again" {
   show = [wears(ann, 0, 100, [coat]), wears(bo, 200, 300, [coat]), wears(ann, 400, 500, [coat])]
-  expect changes(show)
-    .has(Change { from: 0, to: 2, take_off: [coat], put_on: [coat], available: 300, needed: 30 })
+  expect changes(show).has(Change {
+    kind: :costume_change,
+    from: 0,
+    to: 2,
+    take_off: [coat],
+    put_on: [coat],
+    available: 300,
+    needed: 30,
+  })
+}
+
+test "a handover takes the time to remove and put on all that passes" {
+  expect spares([wears(ann, 0, 100, [coat]), wears(bo, 130, 200, [coat])]) == [(0, 1, 0)]
+  expect spares([wears(ann, 0, 100, [coat, hat]), wears(bo, 134, 200, [coat, hat])]) == [(0, 1, -1)]
+}
+
+test "a handover doesn't wait for garments that nobody else needs" {
+  expect spares([wears(ann, 0, 100, [gown, hat]), wears(bo, 105, 200, [coat, hat])]) == [(0, 1, 0)]
+}
+
+test "a garment can't be in two scenes that overlap, even if it takes no time to change" {
+  pin = Garment { id: 4, take_off: 0, put_on: 0 }
+  expect spares([wears(ann, 0, 100, [pin]), wears(bo, 99, 200, [pin])]) == [(0, 1, -1)]
+  expect spares([wears(ann, 0, 100, [pin]), wears(bo, 0, 100, [pin])]) == [(0, 1, -100)]
+  expect spares([wears(ann, 0, 100, [pin]), wears(bo, 100, 200, [pin])]) == [(0, 1, 0)]
+}
+
+test "a giver takes off first what's needed soonest" {
+  show = [wears(ann, 0, 100, [gown, hat]), wears(bo, 105, 200, [hat]), wears(cy, 252, 300, [gown])]
+  expect spares(show) == [(0, 1, 0), (0, 2, 0)]
+}
+
+test "a receiver puts on last what comes free latest" {
+  show = [wears(ann, 0, 100, [gown]), wears(bo, 0, 248, [hat]), wears(cy, 253, 300, [gown, hat])]
+  expect spares(show) == [(0, 2, 0), (1, 2, 0)]
+}
+
+test "two actors can swap garments" {
+  show = [
+    wears(ann, 0, 100, [coat]),
+    wears(bo, 0, 100, [hat]),
+    wears(ann, 130, 200, [hat]),
+    wears(bo, 130, 200, [coat]),
+  ]
+
+  expect spares(show) == [(0, 2, 17), (1, 2, 25), (1, 3, 8), (0, 3, 0)]
 }

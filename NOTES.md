@@ -15,3 +15,8 @@
 5. Only an actor's current fitters see that actor's measurements and fitting notes, in any reply.
 6. Only designers change a production, and only a supervisor assigns fitters.
 7. The quick-change report leaves out no quick change, and gives the right time to spare for each.
+
+## Other rules
+- A garment that an actor wears in two scenes running stays on and takes no time, unless someone else wears it in between.
+- Scenes may overlap, as on a split stage, but no actor or garment can be in two that do. One may start at the second when another ends.
+- Garments that pass from one actor to another all come off before any goes on. An actor with several handovers takes off first what's needed soonest, and puts on last what comes free latest, and the wait counts against the handover that's held up. Handovers that are due together each allow for the other.

@@ -62,4 +62,5 @@ Accounts is tables.Shared {
   fixed = ["role"]
 }
 
+pub fn accounts(_: SignedIn<Text>) -> sql.Rows<Accounts> { Accounts.rows().read_only() }
 pub fn accounts_to_edit(_: Admin) -> sql.Writable<Accounts, sql.Everyone> { Accounts.rows() }

@@ -23,3 +23,29 @@ test "an account needs a name and a known role" {
     expect admin().post("/accounts", `{"name":"Fay","role":"admin"}`).status() == 400
   })
 }
+
+test "a new token ends the last one, and a revoked one stops working" {
+  with_server(() => {
+    fay = hire("Fay", "fitter")
+    path = "/accounts/{fay.id}/token"
+    expect fay.client.get("/accounts").status() == 200
+
+    renewed = with_token("Fay", admin().post(path, "").text_at("token"))
+    expect fay.client.get("/accounts").status() == 401
+    expect renewed.get("/accounts").json_at("items")
+      == `[{"id":1,"name":"Fay","role":"fitter","has_token":true}]`
+
+    expect admin().delete(path).status() == 204
+    expect renewed.get("/accounts").status() == 401
+    expect admin().get("/accounts").json_at("items.0.has_token") == "false"
+    expect admin().post("/accounts/99/token", "").status() == 404
+  })
+}
+
+test "a supervisor can't get a fitter's token" {
+  with_server(() => {
+    (fay, sue) = (hire("Fay", "fitter"), hire("Sue", "supervisor"))
+    expect sue.client.post("/accounts/{fay.id}/token", "").status() == 403
+    expect sue.client.delete("/accounts/{fay.id}/token").status() == 403
+  })
+}

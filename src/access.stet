@@ -53,6 +53,31 @@ pub Admin is verbs.Caller<Text> {
   }
 }
 
+// Anyone in the wardrobe department.
+pub check Member { pub readonly id: Int, role: Role }
+
+pub Member is verbs.Caller<Text> {
+  checks = ["member"]
+  fn admit(take by: SignedIn<Text>, _given: (), edit _tx: NoDatabase) -> Member { member_of(by) }
+}
+
+fn member_of(caller: SignedIn<Text>) -> Member {
+  role =
+    Role.all.get(caller.role) else fail error.forbidden("the administrator only manages accounts")
+  Member { id: caller.id.to_int() else panic("sign_in names a member by their account's id"), role }
+}
+
+pub check Designer { pub readonly member: Member }
+
+pub Designer is verbs.Caller<Text> {
+  checks = ["member", "designer"]
+  fn admit(take by: SignedIn<Text>, _given: (), edit _tx: NoDatabase) -> Designer {
+    member = member_of(by)
+    if member.role != :designer { fail error.forbidden("only a designer may do that") }
+    Designer { member }
+  }
+}
+
 // ## Accounts
 
 pub type Accounts {}
@@ -64,3 +89,28 @@ Accounts is tables.Shared {
 
 pub fn accounts(_: SignedIn<Text>) -> sql.Rows<Accounts> { Accounts.rows().read_only() }
 pub fn accounts_to_edit(_: Admin) -> sql.Writable<Accounts, sql.Everyone> { Accounts.rows() }
+
+// ## Actors
+
+pub type Actors {}
+Actors is tables.Shared { name = "actor" }
+
+pub fn actors(_: Member) -> sql.Rows<Actors> { Actors.rows().read_only() }
+
+pub fn actors_to_edit(member: Member) -> sql.Writable<Actors, sql.Everyone> {
+  match member.role {
+    :designer | :supervisor => Actors.rows()
+    :fitter => fail error.forbidden("only a designer or a supervisor may do that")
+  }
+}
+
+// ## Productions
+
+pub type Productions {}
+Productions is tables.Shared { name = "production" }
+
+pub fn productions(_: Member) -> sql.Rows<Productions> { Productions.rows().read_only() }
+
+pub fn productions_to_edit(_: Designer) -> sql.Writable<Productions, sql.Everyone> {
+  Productions.rows()
+}

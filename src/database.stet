@@ -21,5 +21,12 @@ pub Migrations is db.Schema {
           token_hash bytea unique)
         """,
     ),
+    db.step(
+      "create_production_and_actor",
+      """
+        create table production (id bigserial primary key, name text not null);
+        create table actor (id bigserial primary key, name text not null)
+        """,
+    ),
   ]
 }

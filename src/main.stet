@@ -11,10 +11,14 @@ import server/db { Db }
 import server/http
 import ./access
 import ./accounts
+import ./actors
 import ./database
+import ./productions
 
 fn add_routes(edit router: http.Router<Text>) {
   accounts.add_routes(edit router)
+  productions.add_routes(edit router)
+  actors.add_routes(edit router)
   router.health("/healthz", () => true)
 }
 

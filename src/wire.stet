@@ -1,4 +1,6 @@
 // What many routes' requests and replies have in common.
+import json { Json }
+import sql { Row }
 import server/owned
 
 pub type Name = Text
@@ -7,3 +9,8 @@ pub type Name = Text
 
 // Reads a list's `after` and `limit` from the query string.
 pub type Paging = owned.Wanted<500>
+
+// The reply to a request that adds something.
+pub data Added { id: Int }
+pub Added is Json
+pub Added is Row

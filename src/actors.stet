@@ -1,0 +1,35 @@
+// The theater's actors. One actor may be in any number of productions.
+import json { Json }
+import sql { Row }
+import server/db { Page, Tx }
+import server/http { Created }
+import server/row
+import server/verbs { Verbs }
+import ./access { Member }
+import ./wire { Added, Name, Paging }
+
+pub fn add_routes(edit router: http.Router<Text>) {
+  router.query("GET /actors", list_actors)
+  router.change("POST /actors", add_actor)
+  router.change("PATCH /actors/:id", rename_actor)
+}
+
+data Actor is Json, Row { id: Int, name: Text }
+data Details is Json { name: Name }
+
+fn list_actors(member: Member, edit tx: Tx, paging: Paging) -> Page<Actor> {
+  tx.page<Actor>(access.actors(member), "id", paging.page())
+}
+
+fn add_actor(member: Member, edit tx: Tx, new: Details) -> Created<Added> {
+  actors = access.actors_to_edit(member)
+  Created(
+    row.required(
+      tx.execute_one<Added>("insert into {actors} (name) values ({new.name}) returning id")
+    )
+  )
+}
+
+fn rename_actor(member: Member, edit tx: Tx, id: Int, new: Details) {
+  tx.must_change("update {access.actors_to_edit(member)} set name = {new.name} where id = {id}")
+}

@@ -1,0 +1,31 @@
+import server/scenarios
+import ./harness { admin, hire, with_server }
+
+with scenarios
+
+test "designers add and rename productions, which the whole department sees" {
+  with_server(() => {
+    dee = hire("Dee", "designer").client
+    id = dee.post("/productions", `{"name":"Hamet"}`).int_at("id")
+    expect dee.patch("/productions/{id}", `{"name":"Hamlet"}`).status() == 204
+    expect dee.patch("/productions/99", `{"name":"Lear"}`).status() == 404
+
+    for role in ["fitter", "supervisor"] {
+      other = hire(role, role).client
+      expect other.post("/productions", `{"name":"Lear"}`).status() == 403
+      expect other.patch("/productions/{id}", `{"name":"Lear"}`).status() == 403
+      expect other.get("/productions").json_at("items") == `[{"id":1,"name":"Hamlet"}]`
+    }
+
+    expect admin().get("/productions").status() == 403
+  })
+}
+
+test "a retry doesn't add a production twice, even if a reply is lost" {
+  with_server(() => {
+    dee = hire("Dee", "designer").client.with_header("idempotency-key", "k")
+    _ = simulate(only: [:lost_reply], () => dee.post("/productions", `{"name":"Hamlet"}`))
+    expect dee.post("/productions", `{"name":"Hamlet"}`).status() == 201
+    expect dee.get("/productions").int_at("items.size") == 1
+  })
+}

@@ -8,3 +8,6 @@ limits src/main.stet
   // One file says which rows a statement can reach. Plain SQL can reach any (stet doc POSTGRES).
   only src/access may use server/tables
   nobody may use db.unchecked
+
+  // A plan is only edited through plan.revise, which holds the production's lock.
+  only src/plan may use src/access.lock_production

@@ -6,6 +6,7 @@ import json { Json }
 import keys
 import sql { Row }
 import server/auth
+import server/db { Tx }
 import server/http { SignedIn }
 import server/tables
 import server/verbs { NoDatabase }
@@ -113,4 +114,37 @@ pub fn productions(_: Member) -> sql.Rows<Productions> { Productions.rows().read
 
 pub fn productions_to_edit(_: Designer) -> sql.Writable<Productions, sql.Everyone> {
   Productions.rows()
+}
+
+// Permission to read one production, which exists.
+pub check View { production_id: Int }
+
+pub fn view_production(edit tx: Tx, member: Member, id: Int) -> View {
+  View {
+    production_id: error.found(tx.one<Int>("select id from {productions(member)} where id = {id}")),
+  }
+}
+
+// Permission to edit one production's plan. Nobody else can until the transaction ends.
+pub check Revision { pub readonly view: View }
+
+// package.stet lets only plan.stet call this.
+pub fn lock_production(edit tx: Tx, designer: Designer, id: Int) -> Revision {
+  locked = tx.one<Int>("select id from {productions_to_edit(designer)} where id = {id} for update")
+  Revision { view: View { production_id: error.found(locked) } }
+}
+
+pub type Scenes {}
+
+Scenes is tables.Shared {
+  name = "scene"
+  fixed = ["production_id"]
+}
+
+pub fn scenes(view: View) -> sql.Rows<Scenes> {
+  Scenes.rows().where("production_id = {view.production_id}").read_only()
+}
+
+pub fn scenes_to_edit(revision: Revision) -> sql.Writable<Scenes, sql.Everyone> {
+  Scenes.rows().restrict_to("production_id = {revision.view.production_id}")
 }

@@ -28,5 +28,18 @@ pub Migrations is db.Schema {
         create table actor (id bigserial primary key, name text not null)
         """,
     ),
+    db.step(
+      "create_scene",
+      """
+        create table scene (
+          id bigserial primary key,
+          production_id bigint not null references production,
+          name text not null,
+          starts integer not null,
+          ends integer not null,
+          check (0 <= starts and starts < ends));
+        create index scene_in_order on scene (production_id, starts, id)
+        """,
+    ),
   ]
 }

@@ -29,3 +29,22 @@ pub fn hire(name: Str, role: Str) -> Person {
   added = admin().post("/accounts", json.object().put("name", name).put("role", role).finish())
   Person { id: added.int_at("id"), client: with_token(name, added.text_at("token")) }
 }
+
+// A production, and a designer who works on it.
+pub data Show { id: Int, designer: TestClient }
+
+pub fn new_show() -> Show {
+  designer = hire("Dee", "designer").client
+  Show { id: designer.post("/productions", `{"name":"Hamlet"}`).int_at("id"), designer }
+}
+
+pub fn Show.path(self, rest: Str) -> Text { "/productions/{@id}/{rest}" }
+pub fn Show.get(self, rest: Str) -> Reply { @designer.get(@path(rest)) }
+pub fn Show.post(self, rest: Str, body: Str) -> Reply { @designer.post(@path(rest), body) }
+pub fn Show.patch(self, rest: Str, body: Str) -> Reply { @designer.patch(@path(rest), body) }
+pub fn Show.delete(self, rest: Str) -> Reply { @designer.delete(@path(rest)) }
+
+pub fn Show.add_scene(self, name: Str, starts: Int, ends: Int) -> Int {
+  body = json.object().put("name", name).put("starts", starts).put("ends", ends)
+  @post("scenes", body.finish()).int_at("id")
+}

@@ -14,11 +14,13 @@ import ./accounts
 import ./actors
 import ./database
 import ./productions
+import ./scenes
 
 fn add_routes(edit router: http.Router<Text>) {
   accounts.add_routes(edit router)
   productions.add_routes(edit router)
   actors.add_routes(edit router)
+  scenes.add_routes(edit router)
   router.health("/healthz", () => true)
 }
 
@@ -37,9 +39,9 @@ pub fn main() {
   // Check the settings first, since a migration can't be undone.
   http_config.validate(host)
 
-  // Transactions behave as if they ran one at a time, across all copies of the server. So what a
-  // handler has checked is still true when it commits.
-  var opened = db.open_from_settings(db.all_serializable())
+  // An edit to a plan reads all of it, so serializable ones would keep undoing each other's work.
+  // They wait for the production's lock instead, and then read what the last one saved.
+  var opened = db.open_from_settings(db.all_read_committed())
   opened.migrate<database.Migrations>()
 
   // Up to four cores serve requests. They share what's created above, and the database's

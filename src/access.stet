@@ -148,3 +148,18 @@ pub fn scenes(view: View) -> sql.Rows<Scenes> {
 pub fn scenes_to_edit(revision: Revision) -> sql.Writable<Scenes, sql.Everyone> {
   Scenes.rows().restrict_to("production_id = {revision.view.production_id}")
 }
+
+pub type Garments {}
+
+Garments is tables.Shared {
+  name = "garment"
+  fixed = ["production_id"]
+}
+
+pub fn garments(view: View) -> sql.Rows<Garments> {
+  Garments.rows().where("production_id = {view.production_id}").read_only()
+}
+
+pub fn garments_to_edit(revision: Revision) -> sql.Writable<Garments, sql.Everyone> {
+  Garments.rows().restrict_to("production_id = {revision.view.production_id}")
+}

@@ -41,5 +41,17 @@ pub Migrations is db.Schema {
         create index scene_in_order on scene (production_id, starts, id)
         """,
     ),
+    db.step(
+      "create_garment",
+      """
+        create table garment (
+          id bigserial primary key,
+          production_id bigint not null references production,
+          name text not null,
+          take_off_seconds integer not null check (take_off_seconds >= 0),
+          put_on_seconds integer not null check (put_on_seconds >= 0),
+          unique (production_id, id))
+        """,
+    ),
   ]
 }

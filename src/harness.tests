@@ -48,3 +48,9 @@ pub fn Show.add_scene(self, name: Str, starts: Int, ends: Int) -> Int {
   body = json.object().put("name", name).put("starts", starts).put("ends", ends)
   @post("scenes", body.finish()).int_at("id")
 }
+
+pub fn Show.add_garment(self, name: Str, take_off: Int, put_on: Int) -> Int {
+  body =
+    json.object().put("name", name).put("take_off_seconds", take_off).put("put_on_seconds", put_on)
+  @post("garments", body.finish()).int_at("id")
+}

@@ -13,6 +13,7 @@ import ./access
 import ./accounts
 import ./actors
 import ./database
+import ./garments
 import ./productions
 import ./scenes
 
@@ -21,6 +22,7 @@ fn add_routes(edit router: http.Router<Text>) {
   productions.add_routes(edit router)
   actors.add_routes(edit router)
   scenes.add_routes(edit router)
+  garments.add_routes(edit router)
   router.health("/healthz", () => true)
 }
 

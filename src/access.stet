@@ -163,3 +163,18 @@ pub fn garments(view: View) -> sql.Rows<Garments> {
 pub fn garments_to_edit(revision: Revision) -> sql.Writable<Garments, sql.Everyone> {
   Garments.rows().restrict_to("production_id = {revision.view.production_id}")
 }
+
+pub type Assignments {}
+
+Assignments is tables.Shared {
+  name = "assignment"
+  fixed = ["production_id"]
+}
+
+pub fn assignments(view: View) -> sql.Rows<Assignments> {
+  Assignments.rows().where("production_id = {view.production_id}").read_only()
+}
+
+pub fn assignments_to_edit(revision: Revision) -> sql.Writable<Assignments, sql.Everyone> {
+  Assignments.rows().restrict_to("production_id = {revision.view.production_id}")
+}

@@ -53,5 +53,31 @@ pub Migrations is db.Schema {
           unique (production_id, id))
         """,
     ),
+    // An assignment has a copy of its scene's times, which the foreign key keeps up to date, so
+    // that the database itself can refuse a garment that's worn twice at once. It compares garments
+    // as ranges because `=` would need an extension. It waits for the commit, so that an edit can
+    // pass through a bad state, and so that the server can explain the refusal first.
+    db.step(
+      "create_assignment",
+      """
+        alter table scene add unique (id, production_id, starts, ends);
+        create table assignment (
+          production_id bigint not null,
+          scene_id bigint not null,
+          actor_id bigint not null references actor,
+          garment_id bigint not null,
+          starts integer not null,
+          ends integer not null,
+          primary key (scene_id, actor_id, garment_id),
+          foreign key (scene_id, production_id, starts, ends)
+            references scene (id, production_id, starts, ends) on update cascade on delete cascade,
+          foreign key (production_id, garment_id)
+            references garment (production_id, id) on delete cascade,
+          constraint worn_once_at_a_time exclude using gist (
+            int8range(garment_id, garment_id, '[]') with &&, int4range(starts, ends) with &&
+          ) deferrable initially deferred);
+        create index assignment_by_garment on assignment (production_id, garment_id)
+        """,
+    ),
   ]
 }

@@ -1,5 +1,5 @@
 // Helpers for the tests that run the real server, beside an empty database.
-import json
+import json { Json }
 import keys { FakeKeys }
 import server/db { Schema }
 import server/scenarios { Reply, TestClient, as_user }
@@ -10,11 +10,12 @@ import ./main
 const admin_token: Str = "the admin's token for tests"
 
 // The test database accepts any client, so its password is empty.
+pub fn fake_keys() -> FakeKeys {
+  FakeKeys.with_keys([("DATABASE_URL", "".bytes), ("ADMIN_TOKEN", admin_token.bytes)])
+}
+
 pub fn with_server(scene: fn()) {
-  with Keys, KeyChecks =
-      FakeKeys.with_keys([("DATABASE_URL", "".bytes), ("ADMIN_TOKEN", admin_token.bytes)]) {
-    test_db.run(main.main, database.Migrations.steps, scene)
-  }
+  with Keys, KeyChecks = fake_keys() { test_db.run(main.main, database.Migrations.steps, scene) }
 }
 
 pub fn with_token(name: Str, token: Str) -> TestClient {
@@ -53,4 +54,28 @@ pub fn Show.add_garment(self, name: Str, take_off: Int, put_on: Int) -> Int {
   body =
     json.object().put("name", name).put("take_off_seconds", take_off).put("put_on_seconds", put_on)
   @post("garments", body.finish()).int_at("id")
+}
+
+pub fn Show.add_actor(self, name: Str) -> Int {
+  @designer.post("/actors", json.object().put("name", name).finish()).int_at("id")
+}
+
+// The ids of a scene, an actor and a garment.
+pub type Worn = (Int, Int, Int)
+
+data Assignment is Json { scene_id: Int, actor_id: Int, garment_id: Int }
+
+fn as_assignments(worn: [Worn]) -> List<Assignment> {
+  worn.map(((scene_id, actor_id, garment_id)) => Assignment { scene_id, actor_id, garment_id })
+}
+
+pub fn Show.assign(self, add: [Worn], remove: [Worn] = []) -> Reply {
+  body = json.object().put("add", as_assignments(add)).put("remove", as_assignments(remove))
+  @patch("assignments", body.finish())
+}
+
+pub fn Show.assignments(self, query: Str = "") -> List<Worn> {
+  listed = json.try_decode<List<Assignment>>(@get("assignments{query}").json_at("items"))
+    else panic("the reply lists assignments")
+  listed.map(one => (one.scene_id, one.actor_id, one.garment_id))
 }

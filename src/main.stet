@@ -12,6 +12,7 @@ import server/http
 import ./access
 import ./accounts
 import ./actors
+import ./assignments
 import ./database
 import ./garments
 import ./productions
@@ -23,6 +24,7 @@ fn add_routes(edit router: http.Router<Text>) {
   actors.add_routes(edit router)
   scenes.add_routes(edit router)
   garments.add_routes(edit router)
+  assignments.add_routes(edit router)
   router.health("/healthz", () => true)
 }
 

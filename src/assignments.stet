@@ -1,0 +1,79 @@
+// Who wears which garment in each scene.
+import error
+import json { Json }
+import sql { Row }
+import server/db { Page, Tx }
+import server/http
+import server/verbs { Verbs }
+import ./access { Designer, Member, Revision }
+import ./plan
+import ./wire { Paging }
+
+pub fn add_routes(edit router: http.Router<Text>) {
+  router.query("GET /productions/:production/assignments", list_assignments)
+  router.with(http.Options { max_body: 1 << 20 }, group => {
+    group.change("PATCH /productions/:production/assignments", edit_assignments)
+  })
+}
+
+data Assignment is Json, Row { scene_id: Int, actor_id: Int, garment_id: Int }
+data Filter is http.Query { scene_id: Int? = none, actor_id: Int? = none, garment_id: Int? = none }
+
+fn list_assignments(
+  member: Member,
+  edit tx: Tx,
+  production: Int,
+  filter: Filter,
+  paging: Paging,
+) -> Page<Assignment> {
+  var rows = access.assignments(access.view_production(edit tx, member, production))
+  if filter.scene_id is some(id) { rows = rows.where("scene_id = {id}") }
+  if filter.actor_id is some(id) { rows = rows.where("actor_id = {id}") }
+  if filter.garment_id is some(id) { rows = rows.where("garment_id = {id}") }
+  tx.page<Assignment>(rows, "scene_id, actor_id, garment_id", paging.page())
+}
+
+// Many assignments change together, because the steps between two good plans may be bad ones. A hat
+// that's worn through two scenes with no gap can't be added to just one of them first.
+data Edits is Json { remove: List<Assignment> = [], add: List<Assignment> = [] }
+
+fn edit_assignments(designer: Designer, edit tx: Tx, production: Int, edits: Edits) {
+  plan.revise(edit tx, designer, production, (same, revision) => {
+    check_ids(edit same, designer, revision, edits.remove + edits.add)
+    assignments = access.assignments_to_edit(revision)
+    same.execute("""
+      delete from {assignments}
+      where (scene_id, actor_id, garment_id) in (select * from {as_rows(edits.remove)} removed)
+      """)
+    same.execute("""
+      insert into {assignments} (production_id, scene_id, actor_id, garment_id, starts, ends)
+      select scene.production_id, scene.id, added.actor_id, added.garment_id, scene.starts, scene.ends
+      from {as_rows(edits.add)} added join {access.scenes(revision.view)} on scene.id = added.scene_id
+      on conflict (scene_id, actor_id, garment_id) do nothing
+      """)
+  })
+}
+
+// Fails with 404 unless every actor exists, and every scene and garment is this production's.
+fn check_ids(edit tx: Tx, designer: Designer, revision: Revision, listed: [Assignment]) {
+  unknown = tx.one<Assignment>("""
+    select * from {as_rows(listed)} listed
+    where not exists (select 1 from {access.scenes(revision.view)} where scene.id = listed.scene_id)
+      or not exists (select 1 from {access.actors(designer.member)} where actor.id = listed.actor_id)
+      or not exists (select 1 from {access.garments(revision.view)} where garment.id = listed.garment_id)
+    limit 1
+    """)
+  if unknown is some(Assignment { scene_id, actor_id, garment_id }) {
+    fail error.not_found("scene {scene_id}, actor {actor_id} or garment {garment_id} wasn't found")
+  }
+}
+
+fn as_rows(listed: [Assignment]) -> sql.Rows<Assignment> {
+  """
+    select * from unnest(
+      {listed.map(one => one.scene_id)}::bigint[],
+      {listed.map(one => one.actor_id)}::bigint[],
+      {listed.map(one => one.garment_id)}::bigint[]
+    ) as given (scene_id, actor_id, garment_id)
+    """
+}

@@ -20,3 +20,5 @@
 - A garment that an actor wears in two scenes running stays on and takes no time, unless someone else wears it in between.
 - Scenes may overlap, as on a split stage, but no actor or garment can be in two that do. One may start at the second when another ends.
 - Garments that pass from one actor to another all come off before any goes on. An actor with several handovers takes off first what's needed soonest, and puts on last what comes free latest, and the wait counts against the handover that's held up. Handovers that are due together each allow for the other.
+- An actor counts as being in a scene only if they're assigned a garment in it.
+- Removing an assignment, cutting a scene or a garment, and changing a garment's times are checked like any other edit.

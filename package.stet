@@ -9,5 +9,5 @@ limits src/main.stet
   only src/access may use server/tables
   nobody may use db.unchecked
 
-  // A plan is only edited through plan.revise, which holds the production's lock.
+  // A plan is only edited through plan.revise, which locks the production and checks the result.
   only src/plan may use src/access.lock_production

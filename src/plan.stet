@@ -1,9 +1,17 @@
-// Every edit to a production's plan, which is its scenes and all that's worn in them, is made here.
+// A production's plan is its scenes and all that's worn in them. Every edit to one is made here,
+// and is only kept if the whole plan still has time for every change.
 import error
+import sql { Row }
 import server/db { Tx }
-import ./access { Designer, Revision }
+import ./access { Designer, Revision, View }
+import ./timing { Appearance, Change, Garment, Seconds }
 
-// Makes an edit while the production is locked, so that designers take turns.
+// These bound the work of checking a plan. A large musical has about 15,000 assignments.
+const max_assignments = 50_000
+const max_garments_in_costume = 100
+
+// Makes an edit while the production is locked, so that designers take turns. It fails with 409 if
+// the plan that results can't be performed, and that rolls the edit back.
 pub fn revise<R: Owned>(
   edit tx: Tx,
   designer: Designer,
@@ -11,5 +19,75 @@ pub fn revise<R: Owned>(
   make_edit: fn(edit Tx, Revision) -> R fails error.Error,
 ) -> R {
   revision = access.lock_production(edit tx, designer, production_id)
-  make_edit(edit tx, revision)
+  outcome = make_edit(edit tx, revision)
+  appearances = load(edit tx, revision.view)
+  check_size(appearances)
+  check_times(appearances)
+  outcome
+}
+
+data Worn is Row {
+  actor_id: Int,
+  scene_id: Int,
+  starts: Seconds,
+  ends: Seconds,
+  garment_id: Int,
+  take_off_seconds: Seconds,
+  put_on_seconds: Seconds,
+}
+
+// Returns the production's appearances in the order that they start. An actor appears in a scene if
+// they wear something in it.
+pub fn load(edit tx: Tx, view: View) -> List<Appearance> {
+  worn = tx.all<Worn>("""
+    select actor_id, scene_id, starts, ends, garment_id, take_off_seconds, put_on_seconds
+    from {access.assignments(view)} join {access.garments(view)} on garment.id = garment_id
+    order by starts, scene_id, actor_id, garment_id
+    """)
+  worn.chunks_by(row => (row.scene_id, row.actor_id)).map(costume => {
+    Worn { actor_id, scene_id, starts, ends, .. } = costume[0]
+    garments = costume.map(row => {
+      Garment { id: row.garment_id, take_off: row.take_off_seconds, put_on: row.put_on_seconds }
+    })
+
+    Appearance { actor_id, scene_id, starts, ends, garments }
+  })
+}
+
+fn check_size(appearances: [Appearance]) {
+  if appearances.sum(appearance => appearance.garments.size) > max_assignments {
+    fail error.conflict("a production can have {max_assignments} assignments", code: "too_large")
+  }
+
+  if appearances.any(appearance => appearance.garments.size > max_garments_in_costume) {
+    fail error.conflict("a costume can have {max_garments_in_costume} garments", code: "too_large")
+  }
+}
+
+fn check_times(appearances: [Appearance]) {
+  changes = timing.changes(appearances)
+  if changes.first_where(change => change.spare() < 0) is some(change) {
+    fail refusal(change, appearances[change.from], appearances[change.to])
+  }
+}
+
+fn refusal(change: Change, from: Appearance, to: Appearance) -> error.Error {
+  match (change.kind, change.available < 0) {
+    (:costume_change, true) => error.conflict(
+      "actor {to.actor_id} would be in scenes {from.scene_id} and {to.scene_id} at once",
+      code: "actor_in_two_scenes",
+    )
+    (:costume_change, false) => error.conflict(
+      "actor {to.actor_id} needs {change.needed} s to change between scenes {from.scene_id} and {to.scene_id}, and would have {change.available} s",
+      code: "change_too_quick",
+    )
+    (:handover, true) => error.conflict(
+      "garment {change.put_on[0].id} would be on actor {from.actor_id} in scene {from.scene_id} and actor {to.actor_id} in scene {to.scene_id} at once",
+      code: "garment_on_two_actors",
+    )
+    (:handover, false) => error.conflict(
+      "the handover from actor {from.actor_id} in scene {from.scene_id} to actor {to.actor_id} in scene {to.scene_id} needs {change.needed} s, and would have {change.available} s",
+      code: "handover_too_quick",
+    )
+  }
 }

@@ -1,0 +1,100 @@
+import server/scenarios
+import ./harness { Show, new_show, with_server }
+
+with scenarios
+
+// The duel starts 30 s after the ball ends, which is just enough to hand the coat over.
+data Stage { show: Show, ball: Int, duel: Int, ann: Int, bo: Int, coat: Int, hat: Int }
+
+fn set_stage() -> Stage {
+  show = new_show()
+  Stage {
+    ball: show.add_scene("Ball", 0, 300),
+    duel: show.add_scene("Duel", 330, 600),
+    ann: show.add_actor("Ann"),
+    bo: show.add_actor("Bo"),
+    coat: show.add_garment("Coat", 10, 20),
+    hat: show.add_garment("Hat", 5, 20),
+    show,
+  }
+}
+
+test "an assignment is refused if the actor has no time to change" {
+  with_server(() => {
+    Stage { show, ball, duel, ann, coat, hat, .. } = set_stage()
+    cape = show.add_garment("Cape", 1, 1)
+    expect show.assign([(ball, ann, coat), (duel, ann, hat)]).status() == 204
+
+    refused = show.assign([(duel, ann, cape)])
+    expect refused.status() == 409 and refused.text_at("code") == "change_too_quick"
+    expect refused.text_at("error")
+      == "actor 1 needs 31 s to change between scenes 1 and 2, and would have 30 s"
+    expect show.assignments() == [(ball, ann, coat), (duel, ann, hat)]
+  })
+}
+
+test "an assignment is refused if garments have no time to pass between actors" {
+  with_server(() => {
+    Stage { show, ball, duel, ann, bo, coat, hat } = set_stage()
+    expect show.assign([(ball, ann, coat), (ball, ann, hat), (duel, bo, coat)]).status() == 204
+
+    refused = show.assign([(duel, bo, hat)])
+    expect refused.status() == 409 and refused.text_at("code") == "handover_too_quick"
+    expect refused.contains("needs 55 s, and would have 30 s")
+  })
+}
+
+test "an edit to a scene or a garment is refused if it takes away a second that's needed" {
+  with_server(() => {
+    Stage { show, ball, duel, ann, bo, coat, hat } = set_stage()
+    next = each((duel, ann, hat), (duel, bo, coat))
+    expect show.assign([(ball, ann, coat), next]).status() == 204
+
+    before = (show.get("scenes").body, show.get("garments").body)
+    expect show.patch("scenes/{ball}", `{"ends":301}`).status() == 409
+    expect show.patch("scenes/{duel}", `{"name":"Brawl","starts":329}`).status() == 409
+    expect show.patch("garments/{coat}", `{"take_off_seconds":11}`).status() == 409
+    expect show.patch("garments/{next.2}", `{"put_on_seconds":21}`).status() == 409
+    expect (show.get("scenes").body, show.get("garments").body) == before
+
+    expect show.patch("scenes/{duel}", `{"starts":331}`).status() == 204
+    expect show.patch("scenes/{ball}", `{"ends":301}`).status() == 204
+  })
+}
+
+test "nobody shares a garment, or is in two scenes, at once" {
+  with_server(() => {
+    Stage { show, ball, duel, ann, bo, coat, hat } = set_stage()
+    expect show.assign([(ball, ann, coat), (duel, bo, coat)]).status() == 204
+    expect show.assign([(ball, bo, coat)]).text_at("code") == "garment_on_two_actors"
+    expect show.patch("scenes/{duel}", `{"starts":299}`).text_at("code") == "garment_on_two_actors"
+
+    aside = show.add_scene("Aside", 100, 200)
+    expect show.assign([(aside, ann, hat)]).text_at("code") == "actor_in_two_scenes"
+    expect show.assign([(aside, bo, hat)]).status() == 204
+  })
+}
+
+test "a garment that's worn through a gap is added and removed for both scenes together" {
+  with_server(() => {
+    Stage { show, ball, duel, ann, coat, .. } = set_stage()
+    gown = show.add_garment("Gown", 60, 90)
+    expect show.assign([(ball, ann, coat), (duel, ann, coat)]).status() == 204
+    expect show.assign([(ball, ann, gown)]).status() == 409
+    expect show.assign([(ball, ann, gown), (duel, ann, gown)]).status() == 204
+    expect show.assign([], remove: [(duel, ann, gown)]).status() == 409
+    expect show.assign([], remove: [(ball, ann, gown), (duel, ann, gown)]).status() == 204
+  })
+}
+
+fn costume_of(size: Size) -> Appearance {
+  garments = List.filled_by(size, id => Garment { id, take_off: 0, put_on: 0 })
+  Appearance { actor_id: 1, scene_id: 1, starts: 0, ends: 1, garments }
+}
+
+test "a plan may reach its limits but not pass them" {
+  full = List.filled(500, costume_of(100))
+  check_size(full)
+  expect check_size(full + [costume_of(1)]) fails error.Error { status: 409, .. }
+  expect check_size([costume_of(101)]) fails error.Error { status: 409, .. }
+}

@@ -1,7 +1,7 @@
 import keys
 import server/scenarios
 import server/test_db
-import ./harness { fake_keys, hire, new_show, with_server }
+import ./harness { fake_keys, hire, new_show, run_server, with_server }
 
 with scenarios
 
@@ -59,7 +59,7 @@ test "only a designer assigns, and only the production's own scenes and garments
 
 test "the database itself keeps a garment off two people at once"
     with Keys, keys.KeyChecks = fake_keys() {
-  with_server(() => {
+  run_server(() => {
     show = new_show()
     (ball, duel) = (show.add_scene("Ball", 0, 300), show.add_scene("Duel", 300, 600))
     (ann, bo, pin) = (show.add_actor("Ann"), show.add_actor("Bo"), show.add_garment("Pin", 0, 0))

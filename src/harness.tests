@@ -15,8 +15,11 @@ pub fn fake_keys() -> FakeKeys {
 }
 
 pub fn with_server(scene: fn()) {
-  with Keys, KeyChecks = fake_keys() { test_db.run(main.main, database.Migrations.steps, scene) }
+  with Keys, KeyChecks = fake_keys() { run_server(scene) }
 }
+
+// For a scene that connects to the database itself, whose test has to provide the keys.
+pub fn run_server(scene: fn()) { test_db.run(main.main, database.Migrations.steps, scene) }
 
 pub fn with_token(name: Str, token: Str) -> TestClient {
   as_user(name).with_header("authorization", "Bearer {token}")

@@ -1,5 +1,6 @@
+import tasks
 import server/scenarios
-import ./harness { Show, new_show, with_server }
+import ./harness { Show, hire, new_show, with_server }
 
 with scenarios
 
@@ -97,4 +98,60 @@ test "a plan may reach its limits but not pass them" {
   check_size(full)
   expect check_size(full + [costume_of(1)]) fails error.Error { status: 409, .. }
   expect check_size([costume_of(101)]) fails error.Error { status: 409, .. }
+}
+
+// ## Designers who save at once
+
+fn with_second_designer(show: Show) -> List<Show> {
+  // This opens more connections. Otherwise the first edit would finish while the others connect.
+  _ = tasks.map_index(8, _ => show.get("scenes"))
+  [copy show, Show { id: show.id, designer: hire("Dan", "designer").client }]
+}
+
+test "when several designers give out one garment at once, only one does" {
+  with_server(() => {
+    Stage { show, ball, coat, .. } = set_stage()
+    (desks, actors) =
+      (with_second_designer(show), List.filled_by(6, i => show.add_actor("Actor {i}")))
+    statuses = tasks.map_index(6, i => desks[i % 2].assign([(ball, actors[i], coat)]).status())
+    expect statuses.sorted() == [204, 409, 409, 409, 409, 409]
+    expect show.assignments() == [(ball, actors[statuses.find(204) else panic("one won")], coat)]
+  })
+}
+
+// No constraint covers these, so they depend on the production's lock.
+test "of several edits that each use the last spare second, only one is saved" {
+  with_server(() => {
+    Stage { show, ball, duel, ann, coat, hat, .. } = set_stage()
+    dan = with_second_designer(show)[1].designer
+    expect show.patch("scenes/{duel}", `{"starts":331}`).status() == 204
+    expect show.assign([(ball, ann, coat), (duel, ann, hat)]).status() == 204
+
+    edits = [
+      show.designer.new_request("PATCH", show.path("scenes/{ball}"), `{"ends":301}`),
+      dan.new_request("PATCH", show.path("scenes/{duel}"), `{"starts":330}`),
+      show.designer.new_request("PATCH", show.path("garments/{coat}"), `{"take_off_seconds":11}`),
+      dan.new_request("PATCH", show.path("garments/{hat}"), `{"put_on_seconds":21}`),
+    ]
+
+    statuses = simulate(only: [], () => tasks.map_index(4, i => edits[i].send().status()))
+    expect statuses.sorted() == [204, 409, 409, 409]
+  })
+}
+
+test "whatever fails, two clashing edits aren't both saved, and neither is half saved" {
+  set_time_limit(5m)
+  with_server(() => {
+    Stage { show, ball, duel, ann, bo, coat, hat } = set_stage()
+    desks = with_second_designer(show)
+    edits = [[(ball, ann, coat), (ball, ann, hat)], [(duel, bo, coat), (duel, bo, hat)]]
+    replies = simulate(() => tasks.map_index(2, i => desks[i].assign(edits[i])))
+
+    saved = show.assignments()
+    expect saved.is_empty() or edits.any(one => saved == one)
+    for i, reply in replies {
+      if reply.end is :status(204) { expect saved == edits[i] }
+      if reply.end is :status(409) { expect saved == edits[1 - i] }
+    }
+  })
 }

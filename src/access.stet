@@ -79,6 +79,17 @@ pub Designer is verbs.Caller<Text> {
   }
 }
 
+pub check Supervisor { pub readonly member: Member }
+
+pub Supervisor is verbs.Caller<Text> {
+  checks = ["member", "supervisor"]
+  fn admit(take by: SignedIn<Text>, _given: (), edit _tx: NoDatabase) -> Supervisor {
+    member = member_of(by)
+    if member.role != :supervisor { fail error.forbidden("only a supervisor may do that") }
+    Supervisor { member }
+  }
+}
+
 // ## Accounts
 
 pub type Accounts {}
@@ -89,6 +100,7 @@ Accounts is tables.Shared {
 }
 
 pub fn accounts(_: SignedIn<Text>) -> sql.Rows<Accounts> { Accounts.rows().read_only() }
+pub fn colleagues(_: Member) -> sql.Rows<Accounts> { Accounts.rows().read_only() }
 pub fn accounts_to_edit(_: Admin) -> sql.Writable<Accounts, sql.Everyone> { Accounts.rows() }
 
 // ## Actors
@@ -103,6 +115,25 @@ pub fn actors_to_edit(member: Member) -> sql.Writable<Actors, sql.Everyone> {
     :designer | :supervisor => Actors.rows()
     :fitter => fail error.forbidden("only a designer or a supervisor may do that")
   }
+}
+
+pub type ActorFitters {}
+ActorFitters is tables.Shared { name = "actor_fitter" }
+
+pub fn actor_fitters(_: Member) -> sql.Rows<ActorFitters> { ActorFitters.rows().read_only() }
+
+pub fn lock_fitters_of(
+  edit tx: Tx,
+  _: Supervisor,
+  actor_id: Int,
+) -> sql.Writable<ActorFitters, sql.Everyone> {
+  lock_actor(edit tx, actor_id)
+  ActorFitters.rows().restrict_to("actor_id = {actor_id}")
+}
+
+// Keeps the actor's fitters as they are until the transaction ends.
+fn lock_actor(edit tx: Tx, id: Int) {
+  _ = error.found(tx.one<Int>("select id from {Actors.rows()} where id = {id} for no key update"))
 }
 
 // ## Productions

@@ -16,9 +16,18 @@ pub fn add_routes(edit router: http.Router<Text>) {
 
 data Actor is Json, Row { id: Int, name: Text }
 data Details is Json { name: Name }
+data Filter is http.Query { fitter_id: Int? = none }
 
-fn list_actors(member: Member, edit tx: Tx, paging: Paging) -> Page<Actor> {
-  tx.page<Actor>(access.actors(member), "id", paging.page())
+fn list_actors(member: Member, edit tx: Tx, filter: Filter, paging: Paging) -> Page<Actor> {
+  var rows = access.actors(member)
+  if filter.fitter_id is some(id) {
+    assigned = access.actor_fitters(member)
+    rows = rows.where(
+      "id in (select actor_fitter.actor_id from {assigned} where actor_fitter.fitter_id = {id})"
+    )
+  }
+
+  tx.page<Actor>(rows, "id", paging.page())
 }
 
 fn add_actor(member: Member, edit tx: Tx, new: Details) -> Created<Added> {

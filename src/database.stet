@@ -79,5 +79,17 @@ pub Migrations is db.Schema {
         create index assignment_by_garment on assignment (production_id, garment_id)
         """,
     ),
+    db.step(
+      "create_actor_fitter",
+      """
+        create table actor_fitter (
+          actor_id bigint not null references actor,
+          fitter_id bigint not null references account,
+          position integer not null,
+          primary key (actor_id, fitter_id),
+          unique (actor_id, position));
+        create index actor_by_fitter on actor_fitter (fitter_id, actor_id)
+        """,
+    ),
   ]
 }

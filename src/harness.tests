@@ -82,3 +82,7 @@ pub fn Show.assignments(self, query: Str = "") -> List<Worn> {
     else panic("the reply lists assignments")
   listed.map(one => (one.scene_id, one.actor_id, one.garment_id))
 }
+
+pub fn assign_fitters(client: TestClient, actor_id: Int, fitter_ids: [Int]) -> Reply {
+  client.put("/actors/{actor_id}/fitters", json.object().put("fitter_ids", fitter_ids).finish())
+}

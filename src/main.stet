@@ -14,6 +14,7 @@ import ./accounts
 import ./actors
 import ./assignments
 import ./database
+import ./fitters
 import ./garments
 import ./productions
 import ./scenes
@@ -25,6 +26,7 @@ fn add_routes(edit router: http.Router<Text>) {
   scenes.add_routes(edit router)
   garments.add_routes(edit router)
   assignments.add_routes(edit router)
+  fitters.add_routes(edit router)
   router.health("/healthz", () => true)
 }
 

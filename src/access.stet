@@ -90,6 +90,29 @@ pub Supervisor is verbs.Caller<Text> {
   }
 }
 
+// A current fitter of the actor in the path. This is the only key to that actor's private rows.
+pub check AssignedFitter { pub readonly member: Member, pub readonly actor_id: Int }
+
+data ActorInPath { actor: Int }
+
+pub AssignedFitter is verbs.Caller<Text> {
+  checks = ["member", "assigned fitter"]
+  fn admit(take by: SignedIn<Text>, given: ActorInPath, edit tx: Tx) -> AssignedFitter {
+    member = member_of(by)
+    check_assigned(edit tx, member, given.actor)
+    AssignedFitter { member, actor_id: given.actor }
+  }
+}
+
+fn check_assigned(edit tx: Tx, member: Member, actor_id: Int) {
+  found = tx.one<Int>(
+    "select 1 from {ActorFitters.rows()} where actor_id = {actor_id} and fitter_id = {member.id}"
+  )
+  if member.role != :fitter or found is none {
+    fail error.forbidden("only this actor's fitters may do that")
+  }
+}
+
 // ## Accounts
 
 pub type Accounts {}
@@ -134,6 +157,34 @@ pub fn lock_fitters_of(
 // Keeps the actor's fitters as they are until the transaction ends.
 fn lock_actor(edit tx: Tx, id: Int) {
   _ = error.found(tx.one<Int>("select id from {Actors.rows()} where id = {id} for no key update"))
+}
+
+// ## What only an actor's fitters see
+
+// A read sees the database as it was when the fitter was admitted. A write doesn't, so it asks
+// again under the lock that a supervisor takes.
+fn keep_assigned(edit tx: Tx, fitter: AssignedFitter) {
+  lock_actor(edit tx, fitter.actor_id)
+  check_assigned(edit tx, fitter.member, fitter.actor_id)
+}
+
+pub type Measurements {}
+
+Measurements is tables.Shared {
+  name = "measurement"
+  fixed = ["actor_id"]
+}
+
+pub fn measurements(fitter: AssignedFitter) -> sql.Rows<Measurements> {
+  Measurements.rows().where("actor_id = {fitter.actor_id}").read_only()
+}
+
+pub fn measurements_to_edit(
+  edit tx: Tx,
+  fitter: AssignedFitter,
+) -> sql.Writable<Measurements, sql.Everyone> {
+  keep_assigned(edit tx, fitter)
+  Measurements.rows().restrict_to("actor_id = {fitter.actor_id}")
 }
 
 // ## Productions

@@ -91,5 +91,17 @@ pub Migrations is db.Schema {
         create index actor_by_fitter on actor_fitter (fitter_id, actor_id)
         """,
     ),
+    db.step(
+      "create_measurement",
+      """
+        create table measurement (
+          actor_id bigint not null references actor,
+          name text not null,
+          millimeters integer not null,
+          taken_by bigint not null references account,
+          taken_at timestamptz not null,
+          primary key (actor_id, name))
+        """,
+    ),
   ]
 }

@@ -86,3 +86,15 @@ pub fn Show.assignments(self, query: Str = "") -> List<Worn> {
 pub fn assign_fitters(client: TestClient, actor_id: Int, fitter_ids: [Int]) -> Reply {
   client.put("/actors/{actor_id}/fitters", json.object().put("fitter_ids", fitter_ids).finish())
 }
+
+// Sue has made Fay the fitter of Ann, and Fin the fitter of Bo.
+pub data Fitting { show: Show, sue: TestClient, ann: Int, bo: Int, fay: Person, fin: Person }
+
+pub fn new_fitting() -> Fitting {
+  (show, sue) = (new_show(), hire("Sue", "supervisor").client)
+  (ann, bo) = (show.add_actor("Ann"), show.add_actor("Bo"))
+  (fay, fin) = (hire("Fay", "fitter"), hire("Fin", "fitter"))
+  expect assign_fitters(sue, ann, [fay.id]).status() == 204
+  expect assign_fitters(sue, bo, [fin.id]).status() == 204
+  Fitting { show, sue, ann, bo, fay, fin }
+}

@@ -16,6 +16,7 @@ import ./assignments
 import ./database
 import ./fitters
 import ./garments
+import ./measurements
 import ./productions
 import ./scenes
 
@@ -27,6 +28,7 @@ fn add_routes(edit router: http.Router<Text>) {
   garments.add_routes(edit router)
   assignments.add_routes(edit router)
   fitters.add_routes(edit router)
+  measurements.add_routes(edit router)
   router.health("/healthz", () => true)
 }
 

@@ -1,0 +1,52 @@
+// Actors' measurements, which only their current fitters take and see.
+import format
+import json { Json }
+import sql { Row }
+import server/db { Page, Tx }
+import server/http
+import server/verbs { Verbs }
+import ./access { AssignedFitter }
+import ./wire { Name, Paging }
+
+pub fn add_routes(edit router: http.Router<Text>) {
+  // Nothing of these requests or their replies is kept for a retry.
+  router.with(http.Options { sensitive: true }, group => {
+    group.query("GET /actors/:actor/measurements", list_measurements)
+    group.change("PUT /actors/:actor/measurements/:name", set_measurement, key: :ignored)
+    group.change("DELETE /actors/:actor/measurements/:name", delete_measurement, key: :ignored)
+  })
+}
+
+type Length = Int where 1 <= it <= 10_000
+
+// It can be saved and sent in a reply, but can't be put in a log or an error's message.
+type Millimeters { value: Length }
+Millimeters is format.Confidential, Row
+
+data Measurement is Json, Row {
+  name: Text,
+  millimeters: Millimeters,
+  taken_by: Int,
+  taken_at: Moment,
+}
+
+fn list_measurements(fitter: AssignedFitter, edit tx: Tx, paging: Paging) -> Page<Measurement> {
+  tx.page<Measurement>(access.measurements(fitter), "name", paging.page())
+}
+
+data Reading is Json { millimeters: Millimeters }
+
+fn set_measurement(fitter: AssignedFitter, edit tx: Tx, name: Name, new: Reading) {
+  measurements = access.measurements_to_edit(edit tx, fitter)
+  tx.execute("""
+    insert into {measurements} (actor_id, name, millimeters, taken_by, taken_at)
+    values ({fitter.actor_id}, {name}, {new.millimeters}, {fitter.member.id}, now())
+    on conflict (actor_id, name) do update
+    set millimeters = excluded.millimeters, taken_by = excluded.taken_by, taken_at = excluded.taken_at
+    """)
+}
+
+fn delete_measurement(fitter: AssignedFitter, edit tx: Tx, name: Name) {
+  measurements = access.measurements_to_edit(edit tx, fitter)
+  tx.must_change("delete from {measurements} where name = {name}")
+}

@@ -1,0 +1,67 @@
+import server/scenarios { anonymous, checkpoint }
+import ./harness { Fitting, admin, assign_fitters, new_fitting, with_server }
+
+with scenarios
+
+test "an actor's fitter takes, corrects and deletes measurements" {
+  with_server(() => {
+    Fitting { ann, fay, .. } = new_fitting()
+    path = "/actors/{ann}/measurements"
+    expect fay.client.put("{path}/waist", `{"millimeters":700}`).status() == 204
+    expect fay.client.put("{path}/waist", `{"millimeters":713}`).status() == 204
+    expect fay.client.put("{path}/inside%20leg", `{"millimeters":802}`).status() == 204
+    expect fay.client.put("{path}/waist", `{"millimeters":0}`).status() == 400
+    expect fay.client.get(path).text_at("items.0.name") == "inside leg"
+    expect fay.client.delete("{path}/inside%20leg").status() == 204
+    expect fay.client.delete("{path}/inside%20leg").status() == 404
+
+    listed = fay.client.get(path)
+    expect listed.int_at("items.size") == 1 and listed.int_at("items.0.millimeters") == 713
+    expect listed.int_at("items.0.taken_by") == fay.id
+  })
+}
+
+test "nobody else reads or changes them, not even another actor's fitter" {
+  with_server(() => {
+    Fitting { show, sue, ann, bo, fay, fin } = new_fitting()
+    path = "/actors/{ann}/measurements"
+    expect fay.client.put("{path}/waist", `{"millimeters":713}`).status() == 204
+    for outsider in [admin(), sue, show.designer, fin.client] {
+      expect outsider.get(path).status() == 403
+      expect outsider.put("{path}/waist", `{"millimeters":1}`).status() == 403
+      expect outsider.delete("{path}/waist").status() == 403
+    }
+
+    expect anonymous().get(path).status() == 401
+    expect fin.client.get("/actors/{bo}/measurements").int_at("items.size") == 0
+    expect fin.client.delete("/actors/{bo}/measurements/waist").status() == 404
+    expect fay.client.get(path).int_at("items.0.millimeters") == 713
+  })
+}
+
+test "a fitter who is replaced loses even what they measured, and the new one gains it" {
+  with_server(() => {
+    Fitting { sue, ann, fay, fin, .. } = new_fitting()
+    (path, retrying) =
+      ("/actors/{ann}/measurements", fay.client.with_header("idempotency-key", "k"))
+    expect retrying.put("{path}/waist", `{"millimeters":713}`).status() == 204
+    expect assign_fitters(sue, ann, [fin.id]).status() == 204
+    expect fay.client.get(path).status() == 403
+    expect retrying.put("{path}/waist", `{"millimeters":713}`).status() == 403
+    expect fin.client.get(path).int_at("items.0.millimeters") == 713
+  })
+}
+
+test "a measurement isn't in an error or the log" {
+  with_server(() => {
+    Fitting { ann, fay, .. } = new_fitting()
+    (path, since) = ("/actors/{ann}/measurements/waist", checkpoint())
+    for value in ["-7139", "713.9", `"7139"`, "7139 mm"] {
+      refused = fay.client.put(path, "\{\"millimeters\":{value}}")
+      expect refused.status() == 400 and not refused.body.contains("713")
+    }
+
+    expect fay.client.put(path, `{"millimeters":7139}`).status() == 204
+    expect not since.was_logged("7139")
+  })
+}

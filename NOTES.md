@@ -22,3 +22,5 @@
 - Garments that pass from one actor to another all come off before any goes on. An actor with several handovers takes off first what's needed soonest, and puts on last what comes free latest, and the wait counts against the handover that's held up. Handovers that are due together each allow for the other.
 - An actor counts as being in a scene only if they're assigned a garment in it.
 - Removing an assignment, cutting a scene or a garment, and changing a garment's times are checked like any other edit.
+- Fitting notes are as private as measurements, since they often quote one. Any of the actor's current fitters may delete a note, and a note stays when its garment is cut.
+- A fitter whose token is revoked stays an actor's fitter until a supervisor changes the list.

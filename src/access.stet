@@ -187,6 +187,25 @@ pub fn measurements_to_edit(
   Measurements.rows().restrict_to("actor_id = {fitter.actor_id}")
 }
 
+pub type FittingNotes {}
+
+FittingNotes is tables.Shared {
+  name = "fitting_note"
+  fixed = ["actor_id"]
+}
+
+pub fn fitting_notes(fitter: AssignedFitter) -> sql.Rows<FittingNotes> {
+  FittingNotes.rows().where("actor_id = {fitter.actor_id}").read_only()
+}
+
+pub fn fitting_notes_to_edit(
+  edit tx: Tx,
+  fitter: AssignedFitter,
+) -> sql.Writable<FittingNotes, sql.Everyone> {
+  keep_assigned(edit tx, fitter)
+  FittingNotes.rows().restrict_to("actor_id = {fitter.actor_id}")
+}
+
 // ## Productions
 
 pub type Productions {}
@@ -237,6 +256,8 @@ Garments is tables.Shared {
   name = "garment"
   fixed = ["production_id"]
 }
+
+pub fn all_garments(_: Member) -> sql.Rows<Garments> { Garments.rows().read_only() }
 
 pub fn garments(view: View) -> sql.Rows<Garments> {
   Garments.rows().where("production_id = {view.production_id}").read_only()

@@ -103,5 +103,20 @@ pub Migrations is db.Schema {
           primary key (actor_id, name))
         """,
     ),
+    // A note outlasts its garment. Refusing to cut the garment would tell a designer of the note.
+    db.step(
+      "create_fitting_note",
+      """
+        create table fitting_note (
+          id bigserial primary key,
+          actor_id bigint not null references actor,
+          garment_id bigint references garment on delete set null,
+          text text not null,
+          written_by bigint not null references account,
+          written_at timestamptz not null);
+        create index fitting_note_by_actor on fitting_note (actor_id, id);
+        create index fitting_note_by_garment on fitting_note (garment_id)
+        """,
+    ),
   ]
 }

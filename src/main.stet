@@ -15,6 +15,7 @@ import ./actors
 import ./assignments
 import ./database
 import ./fitters
+import ./fitting_notes
 import ./garments
 import ./measurements
 import ./productions
@@ -29,6 +30,7 @@ fn add_routes(edit router: http.Router<Text>) {
   assignments.add_routes(edit router)
   fitters.add_routes(edit router)
   measurements.add_routes(edit router)
+  fitting_notes.add_routes(edit router)
   router.health("/healthz", () => true)
 }
 

@@ -1,0 +1,52 @@
+// What fitters write about adjusting an actor's clothes. A note such as "take the waist in to 71
+// cm" gives a measurement away, so notes are just as private.
+import error
+import format
+import json { Json }
+import sql { Row }
+import server/db { Page, Tx }
+import server/http { Created }
+import server/row
+import server/verbs { Verbs }
+import ./access { AssignedFitter }
+import ./wire { Added, Paging }
+
+pub fn add_routes(edit router: http.Router<Text>) {
+  // Nothing of these requests or their replies is kept for a retry.
+  router.with(http.Options { sensitive: true }, group => {
+    group.query("GET /actors/:actor/notes", list_notes)
+    group.change("POST /actors/:actor/notes", add_note)
+    group.change("DELETE /actors/:actor/notes/:id", delete_note)
+  })
+}
+
+// It can be saved and sent in a reply, but can't be put in a log or an error's message.
+type Words { text: Text } where 1 <= text.char_count() <= 5_000, "must have 1 to 5000 characters"
+Words is format.Confidential, Row
+
+data Note is Row { id: Int, garment_id: Int?, text: Words, written_by: Int, written_at: Moment }
+Note is Json { writes_null = true }
+
+fn list_notes(fitter: AssignedFitter, edit tx: Tx, paging: Paging) -> Page<Note> {
+  tx.page<Note>(access.fitting_notes(fitter), "id", paging.page())
+}
+
+data NewNote is Json { garment_id: Int? = none, text: Words }
+
+fn add_note(fitter: AssignedFitter, edit tx: Tx, new: NewNote) -> Created<Added> {
+  notes = access.fitting_notes_to_edit(edit tx, fitter)
+  if new.garment_id is some(id) {
+    _ = tx.one<Int>("select id from {access.all_garments(fitter.member)} where id = {id}")
+      else fail error.not_found("garment {id} wasn't found")
+  }
+
+  Created(row.required(tx.execute_one<Added>("""
+    insert into {notes} (actor_id, garment_id, text, written_by, written_at)
+    values ({fitter.actor_id}, {new.garment_id}, {new.text}, {fitter.member.id}, now()) returning id
+    """)))
+}
+
+fn delete_note(fitter: AssignedFitter, edit tx: Tx, id: Int) {
+  notes = access.fitting_notes_to_edit(edit tx, fitter)
+  tx.must_change("delete from {notes} where id = {id}")
+}

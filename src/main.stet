@@ -19,6 +19,7 @@ import ./fitting_notes
 import ./garments
 import ./measurements
 import ./productions
+import ./quick_changes
 import ./scenes
 
 fn add_routes(edit router: http.Router<Text>) {
@@ -31,6 +32,7 @@ fn add_routes(edit router: http.Router<Text>) {
   fitters.add_routes(edit router)
   measurements.add_routes(edit router)
   fitting_notes.add_routes(edit router)
+  quick_changes.add_routes(edit router)
   router.health("/healthz", () => true)
 }
 

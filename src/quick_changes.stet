@@ -1,0 +1,122 @@
+// The report of a production's quick changes. The whole department reads it, so it has nothing that
+// only an actor's fitters may see.
+import json { Json }
+import sql { Row }
+import server/db { Tx }
+import server/http
+import server/verbs { Verbs }
+import ./access { Member, View }
+import ./plan
+import ./timing { Appearance, Change, Garment, Kind, Seconds }
+
+pub fn add_routes(edit router: http.Router<Text>) {
+  router.query("GET /productions/:production/quick-changes", list_quick_changes)
+}
+
+// Only an unusually large production has a second page.
+const page_size = 5_000
+
+data Wanted is http.Query { max_spare_seconds: Seconds = 300, after: Size = 0 }
+
+data Named is Row { id: Int, name: Text }
+data Scene is Row { id: Int, name: Text, starts: Seconds, ends: Seconds }
+
+// One end of a change. The fitter is the actor's responsible one, if they have any.
+data End { scene: Scene, actor: Named, fitter: Named? }
+End is Json { writes_null = true }
+
+data QuickChange {
+  kind: Kind,
+  from: End,
+  to: End,
+  take_off: List<Named>,
+  put_on: List<Named>,
+  available_seconds: Int,
+  needed_seconds: Int,
+  spare_seconds: Int,
+}
+
+data Report is Json { items: List<QuickChange>, next: Text? }
+
+fn list_quick_changes(member: Member, edit tx: Tx, production: Int, wanted: Wanted) -> Report {
+  view = access.view_production(edit tx, member, production)
+  appearances = plan.load(edit tx, view)
+  quick = timing.changes(appearances)
+    .filter(change => is_quick(change, wanted.max_spare_seconds))
+    .sorted_by(change => appearances[change.from].ends)
+
+  rest = quick.last_items(max(quick.size - wanted.after, 0))
+  names = load_names(edit tx, member, view)
+  Report {
+    items: rest.first_items(page_size).map(change => names.describe(change, appearances)),
+    next: if rest.size > page_size { "{wanted.after + page_size}" } else { none },
+  }
+}
+
+// An actor who stays in the same costume has nothing to change.
+fn is_quick(change: Change, max_spare: Seconds) -> Bool {
+  change.spare() <= max_spare and not (change.take_off.is_empty() and change.put_on.is_empty())
+}
+
+// Each is by id, but `fitters` is by the actor's.
+data Names {
+  scenes: Map<Int, Scene>,
+  garments: Map<Int, Named>,
+  actors: Map<Int, Named>,
+  fitters: Map<Int, Named>,
+}
+
+data Responsible is Row { actor_id: Int, fitter: Named }
+
+fn load_names(edit tx: Tx, member: Member, view: View) -> Names {
+  assignments = access.assignments(view)
+  scenes = tx.all<Scene>("""
+    select id, name, starts, ends from {access.scenes(view)}
+    where id in (select assignment.scene_id from {assignments})
+    """)
+  garments = tx.all<Named>("""
+    select id, name from {access.garments(view)}
+    where id in (select assignment.garment_id from {assignments})
+    """)
+  actors = tx.all<Named>("""
+    select id, name from {access.actors(member)}
+    where id in (select assignment.actor_id from {assignments})
+    """)
+  fitters = tx.all<Responsible>("""
+    select actor_id, account.id, account.name
+    from {access.actor_fitters(member)} join {access.colleagues(member)} on account.id = fitter_id
+    where position = 0 and actor_id in (select assignment.actor_id from {assignments})
+    """)
+
+  Names {
+    scenes: Map.of(scenes, scene => (scene.id, scene)),
+    garments: Map.of(garments, garment => (garment.id, garment)),
+    actors: Map.of(actors, actor => (actor.id, actor)),
+    fitters: Map.of(fitters, one => (one.actor_id, one.fitter)),
+  }
+}
+
+fn Names.describe(self, change: Change, appearances: [Appearance]) -> QuickChange {
+  QuickChange {
+    kind: change.kind,
+    from: @end(appearances[change.from]),
+    to: @end(appearances[change.to]),
+    take_off: change.take_off.map(garment => @garment(garment)),
+    put_on: change.put_on.map(garment => @garment(garment)),
+    available_seconds: change.available,
+    needed_seconds: change.needed,
+    spare_seconds: change.spare(),
+  }
+}
+
+fn Names.end(self, appearance: Appearance) -> End {
+  End {
+    scene: @scenes.get(appearance.scene_id) else panic("an assignment's scene exists"),
+    actor: @actors.get(appearance.actor_id) else panic("an assignment's actor exists"),
+    fitter: @fitters.get(appearance.actor_id),
+  }
+}
+
+fn Names.garment(self, garment: Garment) -> Named {
+  @garments.get(garment.id) else panic("an assignment's garment exists")
+}

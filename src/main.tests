@@ -1,0 +1,81 @@
+// Tests of the whole server, which find its routes by themselves, including any that are added.
+import json
+import server/access_test { Customer }
+import server/request_search
+import server/scenarios { anonymous }
+import server/test_db
+import server/two_worlds
+import ./harness { Fitting, Show, admin, assign_fitters, hire, new_fitting, with_server }
+
+with scenarios
+
+// Ann changes out of a coat, which passes to Bo.
+fn stage_quick_changes(show: Show, ann: Int, bo: Int) {
+  (ball, duel) = (show.add_scene("Ball", 0, 300), show.add_scene("Duel", 330, 600))
+  (coat, hat) = (show.add_garment("Coat", 10, 20), show.add_garment("Hat", 2, 3))
+  expect show.assign([(ball, ann, coat), (duel, ann, hat), (duel, bo, coat)]).status() == 204
+}
+
+test "no reply to anyone else depends on an actor's measurements or notes" {
+  set_time_limit(5m)
+  two_worlds.run(with_server, worlds => {
+    Fitting { show, sue, ann, bo, fay, fin } = new_fitting()
+    stage_quick_changes(show, ann, bo)
+
+    // Fin used to be Ann's fitter.
+    expect assign_fitters(sue, ann, [fin.id, fay.id]).status() == 204
+    expect assign_fitters(sue, ann, [fay.id]).status() == 204
+
+    _ = worlds.secretly_either(
+      owner: fay.client,
+      outsiders: [fin.client, show.designer, sue, admin(), anonymous()],
+      () => fit(fay.client, ann, "waist", 713),
+      () => fit(fay.client, ann, "chest", 1_040),
+    )
+
+    expect show.patch("scenes/2", `{"starts":329}`).status() == 409
+    expect show.assign([(1, bo, 1)]).status() == 409
+  })
+}
+
+fn fit(fitter: scenarios.TestClient, actor: Int, name: Str, millimeters: Int) -> scenarios.Reply {
+  body = json.object().put("millimeters", millimeters).finish()
+  expect fitter.put("/actors/{actor}/measurements/{name}", body).status() == 204
+  note = json.object().put("garment_id", 1).put("text", "Let out the {name} to {millimeters} mm")
+  fitter.post("/actors/{actor}/notes", note.finish())
+}
+
+// The department shares everything else, so this only says what each role may not do.
+fn set_up_department(_name: Str) -> Customer {
+  Fitting { show, sue, ann, bo, fay, fin } = new_fitting()
+  stage_quick_changes(show, ann, bo)
+  expect fit(fay.client, ann, "natural-waist", 713).status() == 201
+  (dee, fitter) = (show.designer, fay.client)
+  Customer {
+    people: [dee, sue, fitter, admin()],
+    never_changes: [
+      ([sue, fitter, admin()], "select * from production"),
+      ([sue, fitter, admin()], "select * from scene"),
+      ([sue, fitter, admin()], "select * from garment"),
+      ([sue, fitter, admin()], "select * from assignment"),
+      ([dee, fitter, admin()], "select * from actor_fitter"),
+      ([dee, sue, fitter], "select id, name, role, token_hash::text from account"),
+      ([dee, sue, admin()], "select * from measurement"),
+      ([dee, sue, admin()], "select id, text from fitting_note"),
+    ],
+    never_sees: [
+      ([dee, sue, admin()], "select name from measurement"),
+      ([dee, sue, admin()], "select text from fitting_note"),
+    ],
+  }
+}
+
+test "no route lets a role do another's work" {
+  set_time_limit(5m)
+  access_test.run(with_server, set_up_department, [:shared("/*")], read_rows: test_db.rows)
+}
+
+test "no request panics or gets a 500" (seed: request_search.Seed) {
+  set_time_limit(5m)
+  request_search.run(with_server, seed, set_up_department)
+}

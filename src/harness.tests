@@ -83,6 +83,12 @@ pub fn Show.assignments(self, query: Str = "") -> List<Worn> {
   listed.map(one => (one.scene_id, one.actor_id, one.garment_id))
 }
 
+// Returns the time to spare in each of the report's changes.
+pub fn Show.spares(self, query: Str = "") -> List<Int> {
+  report = json.parse(@get("quick-changes{query}").body)
+  report.at("items").items().map(item => item.at("spare_seconds").int())
+}
+
 pub fn assign_fitters(client: TestClient, actor_id: Int, fitter_ids: [Int]) -> Reply {
   client.put("/actors/{actor_id}/fitters", json.object().put("fitter_ids", fitter_ids).finish())
 }

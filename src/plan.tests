@@ -1,6 +1,8 @@
+import json
 import tasks
 import server/scenarios
 import ./harness { Show, hire, new_show, with_server }
+import ./rehearsal
 
 with scenarios
 
@@ -152,6 +154,104 @@ test "whatever fails, two clashing edits aren't both saved, and neither is half 
     for i, reply in replies {
       if reply.end is :status(204) { expect saved == edits[i] }
       if reply.end is :status(409) { expect saved == edits[1 - i] }
+    }
+  })
+}
+
+// ## Against a plain model
+// With only two actors, the rehearsal's answer doesn't depend on how it breaks ties.
+
+type OneOfTwo = Int where 0 <= it <= 1
+type OneOfThree = Int where 0 <= it <= 2
+type Tick = Int where 0 <= it <= 12
+
+type Action =
+  | assign(scene: OneOfThree, actor: OneOfTwo, garment: OneOfThree)
+  | unassign(scene: OneOfThree, actor: OneOfTwo, garment: OneOfThree)
+  | move_scene(scene: OneOfThree, starts: Tick)
+  | retime(garment: OneOfThree, take_off: OneOfThree, put_on: OneOfThree)
+
+type Actions = List<Action> where it.size <= 20
+
+// Each scene lasts 2 s. A row's id is one more than its position here.
+data Model {
+  starts: [Tick; 3] = [0, 4, 9],
+  times: [(OneOfThree, OneOfThree); 3] = [(1, 1); 3],
+  worn: List<harness.Worn> = [],
+}
+
+fn Model.appearances(self) -> List<Appearance> {
+  var found = List<Appearance>()
+  for scene, starts in @starts {
+    for actor_id in 1..=2 {
+      var garments = List<Garment>()
+      for garment, (take_off, put_on) in @times {
+        id = garment + 1
+        if @worn.has((scene + 1, actor_id, id)) { garments.push(Garment { id, take_off, put_on }) }
+      }
+
+      if garments.is_empty() { continue }
+      found.push(Appearance { actor_id, scene_id: scene + 1, starts, ends: starts + 2, garments })
+    }
+  }
+
+  found.sorted_by(one => one.starts)
+}
+
+fn take_action(show: Show, edit model: Model, action: Action) -> scenarios.Reply {
+  match action {
+    :assign(scene, actor, garment) => {
+      model.worn.push_unique((scene + 1, actor + 1, garment + 1))
+      show.assign([(scene + 1, actor + 1, garment + 1)])
+    }
+    :unassign(scene, actor, garment) => {
+      model.worn.retain(one => one != (scene + 1, actor + 1, garment + 1))
+      show.assign([], remove: [(scene + 1, actor + 1, garment + 1)])
+    }
+    :move_scene(scene, starts) => {
+      model.starts[scene] = starts
+      body = json.object().put("starts", starts).put("ends", starts + 2)
+      show.patch("scenes/{scene + 1}", body.finish())
+    }
+    :retime(garment, take_off, put_on) => {
+      model.times[garment] = (take_off, put_on)
+      body = json.object().put("take_off_seconds", take_off).put("put_on_seconds", put_on)
+      show.patch("garments/{garment + 1}", body.finish())
+    }
+  }
+}
+
+// Returns the time to spare in each change that has something to take off or put on.
+fn Model.reported_spares(self) -> List<Int> {
+  cast = @appearances()
+  rehearsal.rehearsed_spares(cast).filter_map(((from, to, spare)) => {
+    (before, after) = (cast[from], cast[to])
+    is_lent = cast[from + 1..to].any(other => other.garments.any(one => after.garments.has(one)))
+    stays_dressed = before.actor_id == after.actor_id and before.garments == after.garments
+    if stays_dressed and not is_lent { none } else { some(spare) }
+  })
+}
+
+test "the server keeps just the edits that can be performed, and reports their changes" (
+  actions: Actions,
+) {
+  set_time_limit(5m)
+  with_server(() => {
+    show = new_show()
+    var model = Model {}
+    for starts in model.starts { _ = show.add_scene("Scene", starts, starts + 2) }
+    for (take_off, put_on) in model.times { _ = show.add_garment("Garment", take_off, put_on) }
+    for name in ["Ann", "Bo"] { _ = show.add_actor(name) }
+
+    for action in actions {
+      var edited = copy model
+      status = take_action(show, edit edited, action).status()
+      has_time = rehearsal.rehearsed_spares(edited.appearances()).all(change => change.2 >= 0)
+      expect status == if has_time { 204 } else { 409 }
+      if has_time { model = edited }
+
+      expect show.assignments() == model.worn.sorted()
+      expect show.spares().sorted() == model.reported_spares().sorted()
     }
   })
 }

@@ -61,15 +61,10 @@ test "the report is in running order, without leisurely changes or costumes that
     expect show.assign([(scenes[0], bo, hat), (scenes[1], bo, hat), (scenes[2], bo, cap)]).status()
       == 204
 
-    expect spares(show, "") == [300, 0]
-    expect spares(show, "?max_spare_seconds=299") == [0]
-    expect spares(show, "?after=1") == [0] and spares(show, "?after=3").is_empty()
+    expect show.spares() == [300, 0]
+    expect show.spares("?max_spare_seconds=299") == [0]
+    expect show.spares("?after=1") == [0] and show.spares("?after=3").is_empty()
     expect show.patch("garments/{gown}", `{"put_on_seconds":699}`).status() == 204
-    expect spares(show, "") == [0]
+    expect show.spares() == [0]
   })
-}
-
-fn spares(show: harness.Show, query: Str) -> List<Int> {
-  report = show.get("quick-changes{query}")
-  json.parse(report.body).at("items").items().map(item => item.at("spare_seconds").int())
 }

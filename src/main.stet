@@ -24,15 +24,20 @@ import ./scenes
 
 fn add_routes(edit router: http.Router<Text>) {
   accounts.add_routes(edit router)
-  productions.add_routes(edit router)
   actors.add_routes(edit router)
-  scenes.add_routes(edit router)
-  garments.add_routes(edit router)
-  assignments.add_routes(edit router)
   fitters.add_routes(edit router)
   measurements.add_routes(edit router)
   fitting_notes.add_routes(edit router)
-  quick_changes.add_routes(edit router)
+  productions.add_routes(edit router)
+
+  // These work through a production's whole plan. The largest takes under a second.
+  router.with(http.Options { cpu: 5s }, group => {
+    scenes.add_routes(edit group)
+    garments.add_routes(edit group)
+    assignments.add_routes(edit group)
+    quick_changes.add_routes(edit group)
+  })
+
   router.health("/healthz", () => true)
 }
 

@@ -13,8 +13,9 @@ pub fn add_routes(edit router: http.Router<Text>) {
   router.query("GET /productions/:production/quick-changes", list_quick_changes)
 }
 
-// Only an unusually large production has a second page.
-const page_size = 5_000
+// A page is measured in names, since a change may have 1 garment or 200. Only an unusually large
+// production has a second page.
+const names_per_page = 40_000
 
 data Wanted is http.Query { max_spare_seconds: Seconds = 300, after: Size = 0 }
 
@@ -46,16 +47,29 @@ fn list_quick_changes(member: Member, edit tx: Tx, production: Int, wanted: Want
     .sorted_by(change => appearances[change.from].ends)
 
   rest = quick.last_items(max(quick.size - wanted.after, 0))
+  page = first_page(rest, names_per_page)
   names = load_names(edit tx, member, view)
   Report {
-    items: rest.first_items(page_size).map(change => names.describe(change, appearances)),
-    next: if rest.size > page_size { "{wanted.after + page_size}" } else { none },
+    items: page.map(change => names.describe(change, appearances)),
+    next: if rest.size > page.size { "{wanted.after + page.size}" } else { none },
   }
 }
 
 // An actor who stays in the same costume has nothing to change.
 fn is_quick(change: Change, max_spare: Seconds) -> Bool {
   change.spare() <= max_spare and not (change.take_off.is_empty() and change.put_on.is_empty())
+}
+
+// Returns changes from the front until they have `limit` names. Besides its garments, each names a
+// scene, an actor and a fitter at both ends.
+fn first_page(changes: [Change], limit: Int) -> [Change] {
+  var names = 0
+  for at, change in changes {
+    if names >= limit { return changes[..at] }
+    names += 6 + change.take_off.size + change.put_on.size
+  }
+
+  changes
 }
 
 // Each is by id, but `fitters` is by the actor's.

@@ -68,3 +68,19 @@ test "the report is in running order, without leisurely changes or costumes that
     expect show.spares() == [0]
   })
 }
+
+test "a page ends once it has enough names" {
+  hat = Garment { id: 1, take_off: 0, put_on: 0 }
+  change = Change {
+    kind: :handover,
+    from: 0,
+    to: 1,
+    take_off: [hat],
+    put_on: [hat],
+    available: 0,
+    needed: 0,
+  }
+
+  three = List.filled(3, change)
+  expect [1, 8, 9, 16, 17, 99].map(limit => first_page(three, limit).size) == [1, 1, 2, 2, 3, 3]
+}

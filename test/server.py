@@ -1,0 +1,68 @@
+"""Starts the built server for the scripts beside this file, and calls it."""
+import contextlib
+import json
+import os
+import subprocess
+import time
+import urllib.error
+import urllib.request
+
+ADMIN_TOKEN = "the-administrators-token-for-scripts"
+
+
+class Client:
+    def __init__(self, port, token=ADMIN_TOKEN):
+        self.port, self.token = port, token
+
+    def call(self, method, path, body=None):
+        """Returns the reply's status and its JSON."""
+        request = urllib.request.Request(
+            f"http://127.0.0.1:{self.port}{path}",
+            method=method,
+            data=None if body is None else json.dumps(body, separators=(",", ":")).encode(),
+            headers={"authorization": f"Bearer {self.token}", "content-type": "application/json"},
+        )
+        try:
+            reply = urllib.request.urlopen(request, timeout=60)
+        except urllib.error.HTTPError as refusal:
+            reply = refusal
+        with reply:
+            return reply.status, json.loads(reply.read() or "null")
+
+    def expect(self, status, method, path, body=None):
+        actual, answer = self.call(method, path, body)
+        assert actual == status, (method, path, actual, answer)
+        return answer
+
+    def add(self, path, **fields):
+        return self.expect(201, "POST", path, fields)["id"]
+
+    def hire(self, role):
+        account = self.expect(201, "POST", "/accounts", {"name": role, "role": role})
+        return Client(self.port, account["token"])
+
+
+def assignment(scene, actor, garment):
+    return {"scene_id": scene, "actor_id": actor, "garment_id": garment}
+
+
+@contextlib.contextmanager
+def running(copy=0):
+    """Runs a copy of the server, and yields its administrator."""
+    port = int(os.environ["PORT"]) + copy
+    settings = dict(os.environ, PORT=str(port), ADMIN_TOKEN=ADMIN_TOKEN)
+    with open(f"server-{copy}.log", "w") as log:
+        process = subprocess.Popen([os.environ["PROGRAM"]], env=settings, stdout=log, stderr=log)
+    try:
+        deadline = time.monotonic() + 60
+        while True:
+            try:
+                urllib.request.urlopen(f"http://127.0.0.1:{port}/healthz", timeout=5).close()
+                break
+            except OSError:
+                assert process.poll() is None and time.monotonic() < deadline, "it didn't start"
+                time.sleep(0.1)
+        yield Client(port)
+    finally:
+        process.terminate()
+        process.wait()

@@ -1,4 +1,5 @@
 // Works out every change of clothes in a production, and the time that each has and needs.
+import ./rules
 
 // A time from the top of the show, or a length of time. The limit is a week.
 pub type Seconds = Int where 0 <= it <= 604_800
@@ -30,23 +31,51 @@ pub data Change {
 
 pub fn Change.spare(self) -> Int { @available - @needed }
 
+spec fn all_fit(list: [Change]) -> Bool {
+  every change in list { change.needed <= change.available }
+}
+
 // Returns the changes, in the order of the appearances that they lead to.
 pub fn changes(appearances: [Appearance]) -> List<Change> {
   require every i in 1..appearances.size { appearances[i - 1].starts <= appearances[i].starts }
+  claim if all_fit(result) { rules.has_time_for_every_change(appearances) }
 
   origins = find_origins(appearances)
   destinations = find_destinations(origins)
   var found = List<Change>(), last_of_actor = Map<Int, Size>()
   for to, appearance in appearances {
+    invariant every actor_id: Int, from: Size {
+      (last_of_actor.get(actor_id) == some(from))
+        == rules.is_last_of_actor(appearances, actor_id, from, to)
+    }
+
+    invariant if all_fit(found) {
+      every done in 0..to {
+        every from in 0..done { rules.has_time(appearances, from, done) }
+      }
+    }
+
+    spec before = found
     if last_of_actor.get(appearance.actor_id) is some(from) {
       found.push(costume_change(appearances, origins[to], from, to))
     }
 
-    last_of_actor[appearance.actor_id] = to
-    for from in Set.of(origins[to].values()) {
-      if appearances[from].actor_id != appearance.actor_id {
-        found.push(handover(appearances, destinations[from], origins[to], from, to))
+    spec middle = found
+    prove if all_fit(found) { all_fit(before) }
+    prove if all_fit(found) {
+      every from in 0..to {
+        if appearances[from].actor_id == appearance.actor_id {
+          rules.has_time(appearances, from, to)
+        }
       }
+    }
+
+    last_of_actor[appearance.actor_id] = to
+    received = handovers(appearances, destinations, origins[to], to)
+    found.extend(received)
+    prove if all_fit(found) { all_fit(middle) and all_fit(received) }
+    prove if all_fit(found) {
+      every from in 0..to { rules.has_time(appearances, from, to) }
     }
   }
 
@@ -56,20 +85,65 @@ pub fn changes(appearances: [Appearance]) -> List<Change> {
 // Leads from each of one appearance's garments to the position of another that wears it.
 type Links = Map<Garment, Size>
 
+spec fn are_origins(appearances: [Appearance], to: Int, links: Links) -> Bool {
+  every garment: Garment, from: Size {
+    (links.get(garment) == some(from)) == rules.is_next_worn(appearances, garment, from, to)
+  }
+}
+
 // Returns, for each appearance, where its garments were last worn.
 fn find_origins(appearances: [Appearance]) -> List<Links> {
+  claim result.size == appearances.size
+  claim every to in 0..appearances.size { are_origins(appearances, to, result[to]) }
+
   var origins = List<Links>(), last_worn = Links()
   for at, appearance in appearances {
-    var links = Links()
-    for garment in appearance.garments {
-      if last_worn.get(garment) is some(from) { links[garment] = from }
+    invariant origins.size == at
+    invariant every to in 0..at { are_origins(appearances, to, origins[to]) }
+    invariant every garment: Garment, from: Size {
+      (last_worn.get(garment) == some(from)) == rules.is_last_worn(appearances, garment, from, at)
     }
 
-    for garment in appearance.garments { last_worn[garment] = at }
+    links = links_of(appearance.garments, last_worn)
+    prove are_origins(appearances, at, links)
     origins.push(links)
+    link_all(edit last_worn, appearance.garments, at)
   }
 
   origins
+}
+
+fn links_of(garments: [Garment], all: Links) -> Links {
+  claim every garment: Garment {
+    result.get(garment) == if garments.has(garment) { all.get(garment) } else { none }
+  }
+
+  var links = Links()
+  for done, garment in garments {
+    invariant every any_garment: Garment {
+      links.get(any_garment)
+        == if garments[..done].has(any_garment) { all.get(any_garment) } else { none }
+    }
+
+    if all.get(garment) is some(at) { links[garment] = at }
+  }
+
+  links
+}
+
+fn link_all(edit links: Links, garments: [Garment], at: Size) {
+  claim every garment: Garment {
+    links.get(garment) == if garments.has(garment) { some(at) } else { (old links).get(garment) }
+  }
+
+  for done, garment in garments {
+    invariant every any_garment: Garment {
+      links.get(any_garment)
+        == if garments[..done].has(any_garment) { some(at) } else { (old links).get(any_garment) }
+    }
+
+    links[garment] = at
+  }
 }
 
 // Returns, for each appearance, where its garments are next worn.
@@ -85,11 +159,90 @@ fn find_destinations(origins: [Links]) -> List<Links> {
 // An actor's change from one of their scenes to their next. A garment that's in both stays on,
 // unless someone else wears it in between.
 fn costume_change(appearances: [Appearance], origins: Links, from: Size, to: Size) -> Change {
-  take_off = appearances[from].garments.filter(garment => origins.get(garment) != some(from))
-  put_on = appearances[to].garments.filter(garment => origins.get(garment) != some(from))
+  proved require from < to < appearances.size and are_origins(appearances, to, origins)
+  claim result.available == appearances[to].starts - appearances[from].ends
+  claim result.needed >= rules.time_to_change(appearances[from], appearances[to])
+
+  (before, after) = (appearances[from].garments[..], appearances[to].garments[..])
+  take_off = before.filter(garment => origins.get(garment) != some(from))
+  put_on = after.filter(garment => origins.get(garment) != some(from))
+  proof wider_filter(
+    before,
+    garment => not after.has(garment),
+    garment => origins.get(garment) != some(from),
+    garment => garment.take_off,
+  )
+  proof wider_filter(
+    after,
+    garment => not before.has(garment),
+    garment => origins.get(garment) != some(from),
+    garment => garment.put_on,
+  )
   needed = time_to_take_off(take_off) + time_to_put_on(put_on)
   available = appearances[to].starts - appearances[from].ends
   Change { kind: :costume_change, from, to, take_off, put_on, available, needed }
+}
+
+proof fn wider_filter(
+  garments: [Garment],
+  narrow: fn(Garment) -> Bool,
+  wide: fn(Garment) -> Bool,
+  time: fn(Garment) -> Int,
+) {
+  require every garment in garments {
+    time(garment) >= 0 and (wide(garment) or not narrow(garment))
+  }
+
+  claim garments.filter(narrow).sum(time) <= garments.filter(wide).sum(time)
+
+  filter_sum(garments, narrow, time)
+  filter_sum(garments, wide, time)
+  sum_le(garments, x => if narrow(x) { time(x) } else { 0 }, x => if wide(x) { time(x) } else { 0 })
+}
+
+// Returns a handover from each other actor's appearance that `to` gets garments from.
+fn handovers(
+  appearances: [Appearance],
+  destinations: [Links],
+  origins: Links,
+  to: Size,
+) -> List<Change> {
+  proved require to < appearances.size and are_origins(appearances, to, origins)
+  claim if all_fit(result) {
+    every from in 0..to {
+      if appearances[from].actor_id != appearances[to].actor_id {
+        rules.has_time(appearances, from, to)
+      }
+    }
+  }
+
+  var found = List<Change>(), seen = Set<Size>()
+  for done, garment in appearances[to].garments {
+    invariant every earlier in appearances[to].garments[..done] {
+      if origins.get(earlier) is some(from) { seen.has(from) }
+    }
+
+    invariant if all_fit(found) {
+      every from in seen {
+        if from < to and appearances[from].actor_id != appearances[to].actor_id {
+          rules.has_time(appearances, from, to)
+        }
+      }
+    }
+
+    from = origins.get(garment) else continue
+    if seen.has(from) { continue }
+    seen.add(from)
+    if appearances[from].actor_id != appearances[to].actor_id {
+      found.push(handover(appearances, destinations[from], origins, from, to))
+    }
+  }
+
+  prove every from in 0..to {
+    if not seen.has(from) { rules.passing(appearances, from, to).size == 0 }
+  }
+
+  found
 }
 
 // Garments come off one actor and go on another, one at a time. If either actor has other handovers
@@ -102,9 +255,18 @@ fn handover(
   from: Size,
   to: Size,
 ) -> Change {
+  proved require from < to < appearances.size and are_origins(appearances, to, origins)
+  claim result.available == appearances[to].starts - appearances[from].ends
+  claim result.needed >= rules.time_to_pass(rules.passing(appearances, from, to))
+
   giver = appearances[from]
   receiver = appearances[to]
   passed = receiver.garments.filter(garment => origins.get(garment) == some(from))
+  proof filter_same(
+    receiver.garments,
+    garment => origins.get(garment) == some(from),
+    garment => rules.is_next_worn(appearances, garment, from, to),
+  )
   comes_off_first = giver.garments.filter(garment => {
     next = destinations.get(garment) else return false
     other = appearances[next]

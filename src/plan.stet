@@ -4,6 +4,7 @@ import error
 import sql { Row }
 import server/db { Tx }
 import ./access { Designer, Revision, View }
+import ./rules
 import ./timing { Appearance, Change, Garment, Seconds }
 
 // These bound the work of checking a plan. A large musical has about 15,000 assignments.
@@ -18,6 +19,15 @@ pub fn revise<R: Owned>(
   production_id: Int,
   make_edit: fn(edit Tx, Revision) -> R fails error.Error,
 ) -> R {
+  // The plan that's checked is the locked production's, and is read under the lock.
+  claim before load(_, view) {
+    any access.lock_production(_, _, _) returned locked { locked.view == view }
+  }
+
+  claim if succeeds {
+    any load(_, _) returned plan { rules.is_performable(plan) }
+  }
+
   revision = access.lock_production(edit tx, designer, production_id)
   outcome = make_edit(edit tx, revision)
   appearances = load(edit tx, revision.view)
@@ -65,10 +75,14 @@ fn check_size(appearances: [Appearance]) {
 }
 
 fn check_times(appearances: [Appearance]) {
+  claim if succeeds { rules.is_performable(appearances) }
+
   changes = timing.changes(appearances)
   if changes.first_where(change => change.spare() < 0) is some(change) {
     fail refusal(change, appearances[change.from], appearances[change.to])
   }
+
+  proof rules.time_for_every_change_is_enough(appearances)
 }
 
 fn refusal(change: Change, from: Appearance, to: Appearance) -> error.Error {

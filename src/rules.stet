@@ -54,3 +54,103 @@ pub spec fn has_time_for_every_change(plan: [Appearance]) -> Bool {
     every from in 0..to { has_time(plan, from, to) }
   }
 }
+
+// ## The harm that must never happen
+// These are about any two appearances, whatever lies between them.
+
+pub spec fn shares_no_garment_too_soon(plan: [Appearance]) -> Bool {
+  every later in 0..plan.size {
+    every earlier in 0..later {
+      every garment in plan[earlier].garments {
+        if plan[later].garments.has(garment) and plan[earlier].actor_id != plan[later].actor_id {
+          plan[earlier].ends + garment.take_off + garment.put_on <= plan[later].starts
+        }
+      }
+    }
+  }
+}
+
+pub spec fn has_no_actor_in_two_scenes(plan: [Appearance]) -> Bool {
+  every later in 0..plan.size {
+    every earlier in 0..later {
+      if plan[earlier].actor_id == plan[later].actor_id { plan[earlier].ends <= plan[later].starts }
+    }
+  }
+}
+
+pub spec fn is_performable(plan: [Appearance]) -> Bool {
+  has_time_for_every_change(plan)
+    and shares_no_garment_too_soon(plan)
+    and has_no_actor_in_two_scenes(plan)
+}
+
+pub proof fn time_for_every_change_is_enough(plan: [Appearance]) {
+  require has_time_for_every_change(plan)
+  claim is_performable(plan)
+
+  prove has_no_actor_in_two_scenes(plan) by {
+    prove every later in 0..plan.size {
+      every earlier in 0..later {
+        if plan[earlier].actor_id == plan[later].actor_id {
+          plan[earlier].ends <= plan[later].starts
+        }
+      }
+    } by {
+      actor_is_free(plan, earlier, later)
+    }
+  }
+
+  prove every later in 0..plan.size {
+    every earlier in 0..later {
+      every garment in plan[earlier].garments {
+        if plan[later].garments.has(garment) {
+          is_free_in_time(plan[earlier], plan[later], garment)
+        }
+      }
+    }
+  } by {
+    garment_is_free(plan, garment, earlier, later)
+  }
+}
+
+// By induction, stepping back through the actor's appearances.
+proof fn actor_is_free(plan: [Appearance], earlier: Int, later: Int) {
+  require has_time_for_every_change(plan), 0 <= earlier < later < plan.size
+  claim if plan[earlier].actor_id == plan[later].actor_id {
+    plan[earlier].ends <= plan[later].starts
+  }
+
+  decreases later
+
+  if plan[earlier].actor_id != plan[later].actor_id { return }
+  last = plan[..later].find_last_where(other => other.actor_id == plan[later].actor_id) else return
+  prove is_last_of_actor(plan, plan[later].actor_id, last, later)
+  prove has_time(plan, last, later)
+  prove time_to_change(plan[last], plan[later]) >= 0
+  if earlier < last { actor_is_free(plan, earlier, last) }
+}
+
+spec fn is_free_in_time(from: Appearance, to: Appearance, garment: Garment) -> Bool {
+  time = if from.actor_id == to.actor_id { 0 } else { garment.take_off + garment.put_on }
+  from.ends + time <= to.starts
+}
+
+// By induction, stepping back through the appearances that wear the garment.
+proof fn garment_is_free(plan: [Appearance], garment: Garment, earlier: Int, later: Int) {
+  require has_time_for_every_change(plan), 0 <= earlier < later < plan.size
+  claim if plan[earlier].garments.has(garment) and plan[later].garments.has(garment) {
+    is_free_in_time(plan[earlier], plan[later], garment)
+  }
+
+  decreases later
+
+  if not (plan[earlier].garments.has(garment) and plan[later].garments.has(garment)) { return }
+  last = plan[..later].find_last_where(other => other.garments.has(garment)) else return
+  prove is_next_worn(plan, garment, last, later)
+  prove has_time(plan, last, later)
+  prove passing(plan, last, later).has(garment)
+  prove time_to_pass(passing(plan, last, later)) >= garment.take_off + garment.put_on
+  actor_is_free(plan, last, later)
+  prove is_free_in_time(plan[last], plan[later], garment)
+  if earlier < last { garment_is_free(plan, garment, earlier, last) }
+}

@@ -124,9 +124,6 @@ proof fn actor_is_free(plan: [Appearance], earlier: Int, later: Int) {
 
   if plan[earlier].actor_id != plan[later].actor_id { return }
   last = plan[..later].find_last_where(other => other.actor_id == plan[later].actor_id) else return
-  prove is_last_of_actor(plan, plan[later].actor_id, last, later)
-  prove has_time(plan, last, later)
-  prove time_to_change(plan[last], plan[later]) >= 0
   if earlier < last { actor_is_free(plan, earlier, last) }
 }
 
@@ -146,11 +143,7 @@ proof fn garment_is_free(plan: [Appearance], garment: Garment, earlier: Int, lat
 
   if not (plan[earlier].garments.has(garment) and plan[later].garments.has(garment)) { return }
   last = plan[..later].find_last_where(other => other.garments.has(garment)) else return
-  prove is_next_worn(plan, garment, last, later)
   prove has_time(plan, last, later)
-  prove passing(plan, last, later).has(garment)
-  prove time_to_pass(passing(plan, last, later)) >= garment.take_off + garment.put_on
   actor_is_free(plan, last, later)
-  prove is_free_in_time(plan[last], plan[later], garment)
   if earlier < last { garment_is_free(plan, garment, earlier, last) }
 }

@@ -55,28 +55,12 @@ pub fn changes(appearances: [Appearance]) -> List<Change> {
       }
     }
 
-    spec before = found
     if last_of_actor.get(appearance.actor_id) is some(from) {
       found.push(costume_change(appearances, origins[to], from, to))
     }
 
-    spec middle = found
-    prove if all_fit(found) { all_fit(before) }
-    prove if all_fit(found) {
-      every from in 0..to {
-        if appearances[from].actor_id == appearance.actor_id {
-          rules.has_time(appearances, from, to)
-        }
-      }
-    }
-
     last_of_actor[appearance.actor_id] = to
-    received = handovers(appearances, destinations, origins[to], to)
-    found.extend(received)
-    prove if all_fit(found) { all_fit(middle) and all_fit(received) }
-    prove if all_fit(found) {
-      every from in 0..to { rules.has_time(appearances, from, to) }
-    }
+    found.extend(handovers(appearances, destinations, origins[to], to))
   }
 
   found
@@ -104,9 +88,7 @@ fn find_origins(appearances: [Appearance]) -> List<Links> {
       (last_worn.get(garment) == some(from)) == rules.is_last_worn(appearances, garment, from, at)
     }
 
-    links = links_of(appearance.garments, last_worn)
-    prove are_origins(appearances, at, links)
-    origins.push(links)
+    origins.push(links_of(appearance.garments, last_worn))
     link_all(edit last_worn, appearance.garments, at)
   }
 
@@ -136,14 +118,7 @@ fn link_all(edit links: Links, garments: [Garment], at: Size) {
     links.get(garment) == if garments.has(garment) { some(at) } else { (old links).get(garment) }
   }
 
-  for done, garment in garments {
-    invariant every any_garment: Garment {
-      links.get(any_garment)
-        == if garments[..done].has(any_garment) { some(at) } else { (old links).get(any_garment) }
-    }
-
-    links[garment] = at
-  }
+  for garment in garments { links[garment] = at }
 }
 
 // Returns, for each appearance, where its garments are next worn.
@@ -183,6 +158,7 @@ fn costume_change(appearances: [Appearance], origins: Links, from: Size, to: Siz
   Change { kind: :costume_change, from, to, take_off, put_on, available, needed }
 }
 
+// A filter that keeps more garments takes at least as long.
 proof fn wider_filter(
   garments: [Garment],
   narrow: fn(Garment) -> Bool,
@@ -195,6 +171,7 @@ proof fn wider_filter(
 
   claim garments.filter(narrow).sum(time) <= garments.filter(wide).sum(time)
 
+  // Each side is a sum over all the garments, so the two can be compared term by term.
   filter_sum(garments, narrow, time)
   filter_sum(garments, wide, time)
   sum_le(garments, x => if narrow(x) { time(x) } else { 0 }, x => if wide(x) { time(x) } else { 0 })

@@ -23,4 +23,5 @@
 - An actor counts as being in a scene only if they're assigned a garment in it.
 - Removing an assignment, cutting a scene or a garment, and changing a garment's times are checked like any other edit.
 - Fitting notes are as private as measurements, since they often quote one. Any of the actor's current fitters may delete a note, and a note stays when its garment is cut.
+- Each actor's notes are numbered from 1, so an id says nothing of another actor's. A deleted note's id isn't used again.
 - A fitter whose token is revoked stays an actor's fitter until a supervisor changes the list.

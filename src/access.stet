@@ -8,6 +8,7 @@ import sql { Row }
 import server/auth
 import server/db { Tx }
 import server/http { SignedIn }
+import server/row
 import server/tables
 import server/verbs { NoDatabase }
 
@@ -204,6 +205,17 @@ pub fn fitting_notes_to_edit(
 ) -> sql.Writable<FittingNotes, sql.Everyone> {
   keep_assigned(edit tx, fitter)
   FittingNotes.rows().restrict_to("actor_id = {fitter.actor_id}")
+}
+
+type NoteCounters {}
+NoteCounters is tables.Shared { name = "note_counter" }
+
+// Each actor's notes are numbered from 1, and a deleted note's id isn't used again.
+pub fn next_note_id(edit tx: Tx, fitter: AssignedFitter) -> Int {
+  row.required(tx.execute_one<Int>("""
+    insert into {NoteCounters.rows()} (actor_id, last_id) values ({fitter.actor_id}, 1)
+    on conflict (actor_id) do update set last_id = note_counter.last_id + 1 returning last_id
+    """))
 }
 
 // ## Productions

@@ -118,5 +118,20 @@ pub Migrations is db.Schema {
         create index fitting_note_by_garment on fitting_note (garment_id)
         """,
     ),
+    // Ids from one sequence would tell a fitter how many notes other actors have. The notes that
+    // exist keep theirs. An older build can't add a note after this, since it gives no id.
+    db.step(
+      "number_notes_by_actor",
+      """
+        alter table fitting_note
+          alter id drop default, drop constraint fitting_note_pkey, add primary key (actor_id, id);
+        drop sequence fitting_note_id_seq;
+        drop index fitting_note_by_actor;
+        create table note_counter (
+          actor_id bigint primary key references actor,
+          last_id bigint not null);
+        insert into note_counter select actor_id, max(id) from fitting_note group by actor_id
+        """,
+    ).block_rollback(),
   ]
 }

@@ -6,7 +6,6 @@ import json { Json }
 import sql { Row }
 import server/db { Page, Tx }
 import server/http { Created }
-import server/row
 import server/verbs { Verbs }
 import ./access { AssignedFitter }
 import ./wire { Added, Paging }
@@ -40,10 +39,12 @@ fn add_note(fitter: AssignedFitter, edit tx: Tx, new: NewNote) -> Created<Added>
       else fail error.not_found("garment {id} wasn't found")
   }
 
-  Created(row.required(tx.execute_one<Added>("""
-    insert into {notes} (actor_id, garment_id, text, written_by, written_at)
-    values ({fitter.actor_id}, {new.garment_id}, {new.text}, {fitter.member.id}, now()) returning id
-    """)))
+  id = access.next_note_id(edit tx, fitter)
+  tx.execute("""
+    insert into {notes} (actor_id, id, garment_id, text, written_by, written_at)
+    values ({fitter.actor_id}, {id}, {new.garment_id}, {new.text}, {fitter.member.id}, now())
+    """)
+  Created(Added { id })
 }
 
 fn delete_note(fitter: AssignedFitter, edit tx: Tx, id: Int) {

@@ -1,5 +1,11 @@
+import keys
+import tasks
+import server/db { Schema }
 import server/scenarios
-import ./harness { Fitting, admin, assign_fitters, new_fitting, with_server }
+import server/test_db
+import ./database
+import ./harness { Fitting, admin, assign_fitters, fake_keys, hire, new_fitting, with_server }
+import ./main
 
 with scenarios
 
@@ -48,5 +54,49 @@ test "a retry doesn't add a note twice" {
     expect retrying.post(path, `{"text":"Hem"}`).status() == 201
     expect retrying.post(path, `{"text":"Hem"}`).text_at("code") == "already_done"
     expect fay.client.get(path).int_at("items.size") == 1
+  })
+}
+
+test "each actor's notes are numbered apart, and no id is used twice" {
+  with_server(() => {
+    Fitting { ann, bo, fay, fin, .. } = new_fitting()
+    (anns, bos) = ("/actors/{ann}/notes", "/actors/{bo}/notes")
+    expect fay.client.post(anns, `{"text":"Hem"}`).int_at("id") == 1
+    expect fin.client.post(bos, `{"text":"Cuffs"}`).int_at("id") == 1
+
+    expect fin.client.delete("{bos}/1").status() == 204
+    expect fay.client.get(anns).text_at("items.0.text") == "Hem"
+    expect fin.client.post(bos, `{"text":"Collar"}`).int_at("id") == 2
+  })
+}
+
+test "notes that are written at once each get an id" {
+  with_server(() => {
+    Fitting { sue, ann, fay, fin, .. } = new_fitting()
+    expect assign_fitters(sue, ann, [fay.id, fin.id]).status() == 204
+    _ = tasks.map_index(8, _ => sue.get("/actors"))  // This opens more connections.
+    fitters = [fay.client, fin.client]
+    ids = tasks.map_index(4, i => {
+      fitters[i % 2].post("/actors/{ann}/notes", `{"text":"Hem"}`).int_at("id")
+    })
+
+    expect ids.sorted() == [1, 2, 3, 4]
+  })
+}
+
+test "notes from before they were numbered by actor keep their ids"
+    with Keys, keys.KeyChecks = fake_keys() {
+  old_rows: Sql = """
+    insert into account (name, role) values ('Flo', 'fitter');
+    insert into actor (name) values ('Ann'), ('Bo');
+    insert into fitting_note (actor_id, text, written_by, written_at)
+    values (1, 'Hem', 1, now()), (2, 'Cuffs', 1, now()), (1, 'Collar', 1, now())
+    """
+  test_db.run(main.main, database.Migrations.steps[..10], inserts: [old_rows], () => {
+    fay = hire("Fay", "fitter")
+    expect assign_fitters(hire("Sue", "supervisor").client, 1, [fay.id]).status() == 204
+    expect fay.client.post("/actors/1/notes", `{"text":"Waist"}`).int_at("id") == 4
+    listed = fay.client.get("/actors/1/notes")
+    expect [0, 1, 2].map(i => listed.int_at("items.{i}.id")) == [1, 3, 4]
   })
 }

@@ -38,6 +38,28 @@ test "no reply to anyone else depends on an actor's measurements or notes" {
   })
 }
 
+test "nobody else can tell whether an actor has measurements or notes, or how many" {
+  set_time_limit(5m)
+  two_worlds.run(with_server, worlds => {
+    Fitting { show, sue, ann, bo, fay, fin } = new_fitting()
+    stage_quick_changes(show, ann, bo)
+
+    // Ann has three of each in one world, and none in the other.
+    _ = worlds.secretly(
+      owner: fay.client,
+      outsiders: [fin.client, show.designer, sue, admin(), anonymous()],
+      () => {
+        for name in ["hip", "neck"] { expect fit(fay.client, ann, name, 802).status() == 201 }
+        fit(fay.client, ann, "waist", 713)
+      },
+    )
+
+    // Bo's rows share their tables with Ann's, and his notes are about the same coat.
+    for name in ["waist", "chest"] { expect fit(fin.client, bo, name, 900).status() == 201 }
+    worlds.also_get(["/actors/{bo}/notes?limit=1", "/actors/{bo}/measurements?limit=1"])
+  })
+}
+
 fn fit(fitter: scenarios.TestClient, actor: Int, name: Str, millimeters: Int) -> scenarios.Reply {
   body = json.object().put("millimeters", millimeters).finish()
   expect fitter.put("/actors/{actor}/measurements/{name}", body).status() == 204

@@ -90,6 +90,24 @@ test "a garment that's worn through a gap is added and removed for both scenes t
   })
 }
 
+test "lending a garment is refused if it leaves the lender no time for the rest of their change" {
+  with_server(() => {
+    Stage { show, ann, bo, coat, .. } = set_stage()
+    (first, aside, last) = (
+      show.add_scene("First", 0, 10),
+      show.add_scene("Aside", 40, 50),
+      show.add_scene("Last", 80, 90),
+    )
+    gown = show.add_garment("Gown", 0, 41)
+    expect show.assign([(first, ann, coat), (last, ann, coat), (last, ann, gown)]).status() == 204
+
+    // Both handovers have their time, but Ann would need 71 s of her 70.
+    expect show.assign([(aside, bo, coat)]).text_at("code") == "change_too_quick"
+    expect show.patch("garments/{gown}", `{"put_on_seconds":40}`).status() == 204
+    expect show.assign([(aside, bo, coat)]).status() == 204
+  })
+}
+
 fn costume_of(size: Size) -> Appearance {
   garments = List.filled_by(size, id => Garment { id, take_off: 0, put_on: 0 })
   Appearance { actor_id: 1, scene_id: 1, starts: 0, ends: 1, garments }

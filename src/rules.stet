@@ -21,10 +21,27 @@ pub spec fn is_next_worn(plan: [Appearance], garment: Garment, from: Int, to: In
   is_last_worn(plan, garment, from, to) and to < plan.size and plan[to].garments.has(garment)
 }
 
-// The time to take off all that's only in `from`, and put on all that's only in `to`.
-pub spec fn time_to_change(from: Appearance, to: Appearance) -> Int {
-  from.garments.filter(garment => not to.garments.has(garment)).sum(garment => garment.take_off)
-    + to.garments.filter(garment => not from.garments.has(garment)).sum(garment => garment.put_on)
+// A garment stays on an actor if they wear it in both scenes, and nobody borrows it in between.
+pub spec fn stays_on(plan: [Appearance], garment: Garment, from: Int, to: Int) -> Bool {
+  0 <= from < to < plan.size
+    and plan[from].garments.has(garment)
+    and plan[to].garments.has(garment)
+    and every between in from + 1..to { not plan[between].garments.has(garment) }
+}
+
+pub spec fn comes_off(plan: [Appearance], from: Int, to: Int) -> [Garment] {
+  before = plan.get(from) else return []
+  before.garments.filter(garment => not stays_on(plan, garment, from, to))
+}
+
+pub spec fn goes_on(plan: [Appearance], from: Int, to: Int) -> [Garment] {
+  after = plan.get(to) else return []
+  after.garments.filter(garment => not stays_on(plan, garment, from, to))
+}
+
+pub spec fn time_to_change(plan: [Appearance], from: Int, to: Int) -> Int {
+  comes_off(plan, from, to).sum(garment => garment.take_off)
+    + goes_on(plan, from, to).sum(garment => garment.put_on)
 }
 
 // The garments that go straight from one appearance to the other.
@@ -42,8 +59,7 @@ pub spec fn has_time(plan: [Appearance], from: Int, to: Int) -> Bool {
   if not 0 <= from < to < plan.size { return true }
   gap = plan[to].starts - plan[from].ends
   if plan[from].actor_id == plan[to].actor_id {
-    not is_last_of_actor(plan, plan[to].actor_id, from, to)
-      or time_to_change(plan[from], plan[to]) <= gap
+    not is_last_of_actor(plan, plan[to].actor_id, from, to) or time_to_change(plan, from, to) <= gap
   } else {
     passing(plan, from, to).size == 0 or time_to_pass(passing(plan, from, to)) <= gap
   }

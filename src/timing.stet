@@ -136,45 +136,24 @@ fn find_destinations(origins: [Links]) -> List<Links> {
 fn costume_change(appearances: [Appearance], origins: Links, from: Size, to: Size) -> Change {
   proved require from < to < appearances.size and are_origins(appearances, to, origins)
   claim result.available == appearances[to].starts - appearances[from].ends
-  claim result.needed >= rules.time_to_change(appearances[from], appearances[to])
+  claim result.needed == rules.time_to_change(appearances, from, to)
 
   (before, after) = (appearances[from].garments[..], appearances[to].garments[..])
   take_off = before.filter(garment => origins.get(garment) != some(from))
   put_on = after.filter(garment => origins.get(garment) != some(from))
-  proof wider_filter(
+  proof filter_same(
     before,
-    garment => not after.has(garment),
     garment => origins.get(garment) != some(from),
-    garment => garment.take_off,
+    garment => not rules.stays_on(appearances, garment, from, to),
   )
-  proof wider_filter(
+  proof filter_same(
     after,
-    garment => not before.has(garment),
     garment => origins.get(garment) != some(from),
-    garment => garment.put_on,
+    garment => not rules.stays_on(appearances, garment, from, to),
   )
   needed = time_to_take_off(take_off) + time_to_put_on(put_on)
   available = appearances[to].starts - appearances[from].ends
   Change { kind: :costume_change, from, to, take_off, put_on, available, needed }
-}
-
-// A filter that keeps more garments takes at least as long.
-proof fn wider_filter(
-  garments: [Garment],
-  narrow: fn(Garment) -> Bool,
-  wide: fn(Garment) -> Bool,
-  time: fn(Garment) -> Int,
-) {
-  require every garment in garments {
-    time(garment) >= 0 and (wide(garment) or not narrow(garment))
-  }
-
-  claim garments.filter(narrow).sum(time) <= garments.filter(wide).sum(time)
-
-  // Each side is a sum over all the garments, so the two can be compared term by term.
-  filter_sum(garments, narrow, time)
-  filter_sum(garments, wide, time)
-  sum_le(garments, x => if narrow(x) { time(x) } else { 0 }, x => if wide(x) { time(x) } else { 0 })
 }
 
 // Returns a handover from each other actor's appearance that `to` gets garments from.

@@ -1,6 +1,6 @@
 // What it means for a plan to be performable. These are only used in claims, and share no code with
 // timing.stet. Appearances are given by their positions.
-import ./timing { Appearance, Garment }
+import ./timing { Appearance, Garment, Seconds }
 
 // `at` is the actor's last appearance before `end`.
 pub spec fn is_last_of_actor(plan: [Appearance], actor_id: Int, at: Int, end: Int) -> Bool {
@@ -50,8 +50,44 @@ pub spec fn passing(plan: [Appearance], from: Int, to: Int) -> [Garment] {
   receiver.garments.filter(garment => is_next_worn(plan, garment, from, to))
 }
 
-pub spec fn time_to_pass(garments: [Garment]) -> Int {
-  garments.sum(garment => garment.take_off) + garments.sum(garment => garment.put_on)
+// Another actor is the next to wear the garment after `from`, and goes on stage in it by `time`.
+pub spec fn is_wanted_by(plan: [Appearance], garment: Garment, from: Int, time: Int) -> Bool {
+  any next in 0..plan.size {
+    is_next_worn(plan, garment, from, next)
+      and plan[next].actor_id != plan[from].actor_id
+      and plan[next].starts <= time
+  }
+}
+
+// Another actor was the last to wear the garment before `to`, and is on stage in it until `time`.
+pub spec fn is_held_until(plan: [Appearance], garment: Garment, to: Int, time: Int) -> Bool {
+  any last in 0..plan.size {
+    is_next_worn(plan, garment, last, to)
+      and plan[last].actor_id != plan[to].actor_id
+      and plan[last].ends >= time
+  }
+}
+
+// The time to take off, after `from`, all that other actors want by `time`.
+pub spec fn time_to_give(plan: [Appearance], from: Int, time: Int) -> Int {
+  giver = plan.get(from) else return 0
+  giver.garments
+    .filter(garment => is_wanted_by(plan, garment, from, time))
+    .sum(garment => garment.take_off)
+}
+
+// The time to put on, before `to`, all that other actors hold until `time`.
+pub spec fn time_to_receive(plan: [Appearance], to: Int, time: Int) -> Int {
+  receiver = plan.get(to) else return 0
+  receiver.garments
+    .filter(garment => is_held_until(plan, garment, to, time))
+    .sum(garment => garment.put_on)
+}
+
+// This covers what passes between the two, and any other handover that may hold it up.
+pub spec fn time_to_hand_over(plan: [Appearance], from: Int, to: Int) -> Int {
+  if not 0 <= from < to < plan.size { return 0 }
+  time_to_give(plan, from, plan[to].starts) + time_to_receive(plan, to, plan[from].ends)
 }
 
 // Whatever has to happen between these two appearances has the time.
@@ -61,7 +97,7 @@ pub spec fn has_time(plan: [Appearance], from: Int, to: Int) -> Bool {
   if plan[from].actor_id == plan[to].actor_id {
     not is_last_of_actor(plan, plan[to].actor_id, from, to) or time_to_change(plan, from, to) <= gap
   } else {
-    passing(plan, from, to).size == 0 or time_to_pass(passing(plan, from, to)) <= gap
+    passing(plan, from, to).size == 0 or time_to_hand_over(plan, from, to) <= gap
   }
 }
 
@@ -94,10 +130,28 @@ pub spec fn has_no_actor_in_two_scenes(plan: [Appearance]) -> Bool {
   }
 }
 
+// At no moment is an actor behind with what others want from them, however many are waiting.
+pub spec fn has_no_giver_behind(plan: [Appearance]) -> Bool {
+  every at in 0..plan.size {
+    every time: Seconds { time_to_give(plan, at, time) <= max(time - plan[at].ends, 0) }
+  }
+}
+
+// Nor do they get more, from any moment on, than they can put on before their scene.
+pub spec fn has_no_receiver_behind(plan: [Appearance]) -> Bool {
+  every at in 0..plan.size {
+    every time: Seconds {
+      time_to_receive(plan, at, time) <= max(plan[at].starts - time, 0)
+    }
+  }
+}
+
 pub spec fn is_performable(plan: [Appearance]) -> Bool {
   has_time_for_every_change(plan)
     and shares_no_garment_too_soon(plan)
     and has_no_actor_in_two_scenes(plan)
+    and has_no_giver_behind(plan)
+    and has_no_receiver_behind(plan)
 }
 
 pub proof fn time_for_every_change_is_enough(plan: [Appearance]) {
@@ -126,6 +180,20 @@ pub proof fn time_for_every_change_is_enough(plan: [Appearance]) {
     }
   } by {
     garment_is_free(plan, garment, earlier, later)
+  }
+
+  prove every at in 0..plan.size {
+    every time: Seconds { time_to_give(plan, at, time) <= max(time - plan[at].ends, 0) }
+  } by {
+    giver_keeps_up(plan, at, time)
+  }
+
+  prove every at in 0..plan.size {
+    every time: Seconds {
+      time_to_receive(plan, at, time) <= max(plan[at].starts - time, 0)
+    }
+  } by {
+    receiver_keeps_up(plan, at, time)
   }
 }
 
@@ -162,4 +230,74 @@ proof fn garment_is_free(plan: [Appearance], garment: Garment, earlier: Int, lat
   prove has_time(plan, last, later)
   actor_is_free(plan, last, later)
   if earlier < last { garment_is_free(plan, garment, earlier, last) }
+}
+
+// By induction, stepping back to a moment when one of the giver's handovers is due.
+proof fn giver_keeps_up(plan: [Appearance], at: Int, time: Int) {
+  require has_time_for_every_change(plan), 0 <= at < plan.size, time >= -1
+  claim time_to_give(plan, at, time) <= max(time - plan[at].ends, 0)
+  decreases time + 1
+
+  if time < 0 {
+    filter_none(plan[at].garments, garment => is_wanted_by(plan, garment, at, time))
+    return
+  }
+
+  due = plan[at].garments.first_where(garment => {
+    is_wanted_by(plan, garment, at, time) and not is_wanted_by(plan, garment, at, time - 1)
+  })
+
+  if due is some(garment) {
+    prove every to in 0..plan.size {
+      if is_next_worn(plan, garment, at, to) and plan[to].actor_id != plan[at].actor_id {
+        time_to_give(plan, at, plan[to].starts) <= plan[to].starts - plan[at].ends
+      }
+    } by {
+      prove has_time(plan, at, to)
+    }
+
+    return
+  }
+
+  giver_keeps_up(plan, at, time - 1)
+  filter_same(
+    plan[at].garments,
+    garment => is_wanted_by(plan, garment, at, time),
+    garment => is_wanted_by(plan, garment, at, time - 1),
+  )
+}
+
+// Likewise, stepping on to a moment when something comes free for the receiver.
+proof fn receiver_keeps_up(plan: [Appearance], at: Int, time: Int) {
+  require has_time_for_every_change(plan), 0 <= at < plan.size, time <= 604_801
+  claim time_to_receive(plan, at, time) <= max(plan[at].starts - time, 0)
+  decreases 604_801 - time
+
+  if time > 604_800 {
+    filter_none(plan[at].garments, garment => is_held_until(plan, garment, at, time))
+    return
+  }
+
+  freed = plan[at].garments.first_where(garment => {
+    is_held_until(plan, garment, at, time) and not is_held_until(plan, garment, at, time + 1)
+  })
+
+  if freed is some(garment) {
+    prove every from in 0..plan.size {
+      if is_next_worn(plan, garment, from, at) and plan[from].actor_id != plan[at].actor_id {
+        time_to_receive(plan, at, plan[from].ends) <= plan[at].starts - plan[from].ends
+      }
+    } by {
+      prove has_time(plan, from, at)
+    }
+
+    return
+  }
+
+  receiver_keeps_up(plan, at, time + 1)
+  filter_same(
+    plan[at].garments,
+    garment => is_held_until(plan, garment, at, time),
+    garment => is_held_until(plan, garment, at, time + 1),
+  )
 }

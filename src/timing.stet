@@ -41,7 +41,7 @@ pub fn changes(appearances: [Appearance]) -> List<Change> {
   claim if all_fit(result) { rules.has_time_for_every_change(appearances) }
 
   origins = find_origins(appearances)
-  destinations = find_destinations(origins)
+  destinations = find_destinations(appearances, origins)
   var found = List<Change>(), last_of_actor = Map<Int, Size>()
   for to, appearance in appearances {
     invariant every actor_id: Int, from: Size {
@@ -121,11 +121,41 @@ fn link_all(edit links: Links, garments: [Garment], at: Size) {
   for garment in garments { links[garment] = at }
 }
 
+spec fn are_destinations(appearances: [Appearance], from: Int, links: Links) -> Bool {
+  every garment: Garment, to: Size {
+    (links.get(garment) == some(to)) == rules.is_next_worn(appearances, garment, from, to)
+  }
+}
+
 // Returns, for each appearance, where its garments are next worn.
-fn find_destinations(origins: [Links]) -> List<Links> {
-  var destinations = List.filled(origins.size, Links())
+fn find_destinations(appearances: [Appearance], origins: [Links]) -> List<Links> {
+  proved require origins.size == appearances.size
+  proved require every to in 0..appearances.size { are_origins(appearances, to, origins[to]) }
+  claim result.size == appearances.size
+  claim every from in 0..appearances.size { are_destinations(appearances, from, result[from]) }
+
+  var destinations = List.filled(appearances.size, Links())
   for to, links in origins {
-    for garment, from in links { destinations[from][garment] = to }
+    invariant destinations.size == appearances.size
+    invariant every from in 0..appearances.size {
+      every garment: Garment, next: Size {
+        (destinations[from].get(garment) == some(next))
+          == (next < to and rules.is_next_worn(appearances, garment, from, next))
+      }
+    }
+
+    for garment, from in links {
+      invariant destinations.size == appearances.size
+      invariant every at in 0..appearances.size {
+        every worn: Garment, next: Size {
+          (destinations[at].get(worn) == some(next))
+            == ((next < to or (next == to and not _rest.has(worn)))
+              and rules.is_next_worn(appearances, worn, at, next))
+        }
+      }
+
+      destinations[from][garment] = to
+    }
   }
 
   destinations
@@ -164,6 +194,8 @@ fn handovers(
   to: Size,
 ) -> List<Change> {
   proved require to < appearances.size and are_origins(appearances, to, origins)
+  proved require destinations.size == appearances.size
+  proved require every from in 0..to { are_destinations(appearances, from, destinations[from]) }
   claim if all_fit(result) {
     every from in 0..to {
       if appearances[from].actor_id != appearances[to].actor_id {
@@ -212,30 +244,31 @@ fn handover(
   to: Size,
 ) -> Change {
   proved require from < to < appearances.size and are_origins(appearances, to, origins)
+  proved require are_destinations(appearances, from, destinations)
   claim result.available == appearances[to].starts - appearances[from].ends
-  claim result.needed >= rules.time_to_pass(rules.passing(appearances, from, to))
+  claim result.needed == rules.time_to_hand_over(appearances, from, to)
 
   giver = appearances[from]
   receiver = appearances[to]
   passed = receiver.garments.filter(garment => origins.get(garment) == some(from))
-  proof filter_same(
-    receiver.garments,
-    garment => origins.get(garment) == some(from),
-    garment => rules.is_next_worn(appearances, garment, from, to),
-  )
   comes_off_first = giver.garments.filter(garment => {
-    next = destinations.get(garment) else return false
-    other = appearances[next]
-    next != to and other.actor_id != giver.actor_id and other.starts <= receiver.starts
+    is_wanted_by(appearances, destinations, garment, giver.actor_id, receiver.starts)
   })
 
   goes_on_last = receiver.garments.filter(garment => {
-    previous = origins.get(garment) else return false
-    other = appearances[previous]
-    previous != from and other.actor_id != receiver.actor_id and other.ends >= giver.ends
+    is_held_until(appearances, origins, garment, receiver.actor_id, giver.ends)
   })
 
-  delay = time_to_take_off(comes_off_first) + time_to_put_on(goes_on_last)
+  proof filter_same(
+    giver.garments,
+    garment => is_wanted_by(appearances, destinations, garment, giver.actor_id, receiver.starts),
+    garment => rules.is_wanted_by(appearances, garment, from, receiver.starts),
+  )
+  proof filter_same(
+    receiver.garments,
+    garment => is_held_until(appearances, origins, garment, receiver.actor_id, giver.ends),
+    garment => rules.is_held_until(appearances, garment, to, giver.ends),
+  )
   Change {
     kind: :handover,
     from,
@@ -243,8 +276,30 @@ fn handover(
     take_off: passed,
     put_on: passed,
     available: receiver.starts - giver.ends,
-    needed: time_to_take_off(passed) + time_to_put_on(passed) + delay,
+    needed: time_to_take_off(comes_off_first) + time_to_put_on(goes_on_last),
   }
+}
+
+fn is_wanted_by(
+  appearances: [Appearance],
+  destinations: Links,
+  garment: Garment,
+  giver_id: Int,
+  time: Seconds,
+) -> Bool {
+  next = destinations.get(garment) else return false
+  appearances[next].actor_id != giver_id and appearances[next].starts <= time
+}
+
+fn is_held_until(
+  appearances: [Appearance],
+  origins: Links,
+  garment: Garment,
+  receiver_id: Int,
+  time: Seconds,
+) -> Bool {
+  last = origins.get(garment) else return false
+  appearances[last].actor_id != receiver_id and appearances[last].ends >= time
 }
 
 fn time_to_take_off(garments: [Garment]) -> Int { garments.sum(garment => garment.take_off) }

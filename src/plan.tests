@@ -177,15 +177,15 @@ test "whatever fails, two clashing edits aren't both saved, and neither is half 
 }
 
 // ## Against a plain model
-// With only two actors, the rehearsal's answer doesn't depend on how it breaks ties.
+// It takes three actors for handovers to compete.
 
-type OneOfTwo = Int where 0 <= it <= 1
 type OneOfThree = Int where 0 <= it <= 2
 type Tick = Int where 0 <= it <= 12
 
 type Action =
-  | assign(scene: OneOfThree, actor: OneOfTwo, garment: OneOfThree)
-  | unassign(scene: OneOfThree, actor: OneOfTwo, garment: OneOfThree)
+  | assign(scene: OneOfThree, actor: OneOfThree, garment: OneOfThree)
+  | unassign(scene: OneOfThree, actor: OneOfThree, garment: OneOfThree)
+  | recast(scene: OneOfThree, wearers: [OneOfThree; 3])
   | move_scene(scene: OneOfThree, starts: Tick)
   | retime(garment: OneOfThree, take_off: OneOfThree, put_on: OneOfThree)
 
@@ -201,7 +201,7 @@ data Model {
 fn Model.appearances(self) -> List<Appearance> {
   var found = List<Appearance>()
   for scene, starts in @starts {
-    for actor_id in 1..=2 {
+    for actor_id in 1..=3 {
       var garments = List<Garment>()
       for garment, (take_off, put_on) in @times {
         id = garment + 1
@@ -225,6 +225,12 @@ fn take_action(show: Show, edit model: Model, action: Action) -> scenarios.Reply
     :unassign(scene, actor, garment) => {
       model.worn.retain(one => one != (scene + 1, actor + 1, garment + 1))
       show.assign([], remove: [(scene + 1, actor + 1, garment + 1)])
+    }
+    :recast(scene, wearers) => {
+      removed = model.worn.filter(one => one.0 == scene + 1)
+      added = List.filled_by(3, garment => (scene + 1, wearers[garment] + 1, garment + 1))
+      model.worn = model.worn.filter(one => one.0 != scene + 1) + added
+      show.assign(added, remove: removed)
     }
     :move_scene(scene, starts) => {
       model.starts[scene] = starts
@@ -250,26 +256,49 @@ fn Model.reported_spares(self) -> List<Int> {
   })
 }
 
+// Returns the status of each action's reply.
+fn compare_with_model(actions: [Action]) -> List<Int> {
+  show = new_show()
+  var model = Model {}, statuses = List<Int>()
+  for starts in model.starts { _ = show.add_scene("Scene", starts, starts + 2) }
+  for (take_off, put_on) in model.times { _ = show.add_garment("Garment", take_off, put_on) }
+  for name in ["Ann", "Bo", "Cy"] { _ = show.add_actor(name) }
+
+  for action in actions {
+    var edited = copy model
+    status = take_action(show, edit edited, action).status()
+    has_time = rehearsal.rehearsed_spares(edited.appearances()).all(change => change.2 >= 0)
+    expect status == if has_time { 204 } else { 409 }
+    if has_time { model = edited }
+    statuses.push(status)
+
+    expect show.assignments() == model.worn.sorted()
+    expect show.spares().sorted() == model.reported_spares().sorted()
+  }
+
+  statuses
+}
+
 test "the server keeps just the edits that can be performed, and reports their changes" (
   actions: Actions,
 ) {
   set_time_limit(5m)
+  with_server(() => _ = compare_with_model(actions))
+}
+
+test "one actor's handovers with two others wait for each other" {
+  all_on_ann: [OneOfThree; 3] = [0, 0, 0]
+  one_each: [OneOfThree; 3] = [0, 1, 2]
+  (first, second) = each((all_on_ann, one_each), (one_each, all_on_ann))
   with_server(() => {
-    show = new_show()
-    var model = Model {}
-    for starts in model.starts { _ = show.add_scene("Scene", starts, starts + 2) }
-    for (take_off, put_on) in model.times { _ = show.add_garment("Garment", take_off, put_on) }
-    for name in ["Ann", "Bo"] { _ = show.add_actor(name) }
-
-    for action in actions {
-      var edited = copy model
-      status = take_action(show, edit edited, action).status()
-      has_time = rehearsal.rehearsed_spares(edited.appearances()).all(change => change.2 >= 0)
-      expect status == if has_time { 204 } else { 409 }
-      if has_time { model = edited }
-
-      expect show.assignments() == model.worn.sorted()
-      expect show.spares().sorted() == model.reported_spares().sorted()
-    }
+    // Each garment takes 2 s to pass, and 1 s more if it has to wait.
+    actions: List<Action> = [
+      :recast(0, first),
+      :recast(1, second),
+      :move_scene(1, 5),
+      :recast(1, second),
+      :move_scene(1, 4),
+    ]
+    expect compare_with_model(actions) == [204, 409, 204, 204, 409]
   })
 }

@@ -9,7 +9,8 @@ pub data Busy { at: Int, task: Task, garments: List<Garment>, from: Int, to: Int
 
 const whenever = 1_000
 
-pub fn rehearse(show: [Appearance]) -> List<Busy> {
+// Where several garments are due together, those in `held_up` come off last and go on first.
+pub fn rehearse(show: [Appearance], held_up: [Garment] = []) -> List<Busy> {
   var timetable = List<Busy>()
   for at, Appearance { actor_id, garments, starts, ends, .. } in show {
     timetable.push(Busy { at, task: :perform, garments, from: starts, to: ends })
@@ -34,14 +35,14 @@ pub fn rehearse(show: [Appearance]) -> List<Busy> {
     }
 
     var clock = Int(ends)
-    for (_, garment) in off.sorted_by(pair => pair.0) {
+    for (_, garment) in off.sorted_by(pair => (pair.0, held_up.has(pair.1))) {
       to = clock + garment.take_off
       timetable.push(Busy { at, task: :undress, garments: [garment], from: clock, to })
       clock = to
     }
 
     clock = starts
-    for (_, garment) in reverse on.sorted_by(pair => pair.0) {
+    for (_, garment) in reverse on.sorted_by(pair => (pair.0, not held_up.has(pair.1))) {
       from = clock - garment.put_on
       timetable.push(Busy { at, task: :dress, garments: [garment], from, to: clock })
       clock = from
@@ -52,9 +53,9 @@ pub fn rehearse(show: [Appearance]) -> List<Busy> {
 }
 
 // Returns the wait between the last garment coming off and the first going on, for each pair
-// of appearances that has a change. Garments that pass together change hands together.
+// of appearances that has a change. Garments that pass together change hands together, and wait for
+// any that are due at the same time.
 pub fn rehearsed_spares(show: [Appearance]) -> List<(Int, Int, Int)> {
-  timetable = rehearse(show)
   var found = List<(Int, Int, Int)>()
   for to, b in show {
     for from, a in show[..to] {
@@ -71,7 +72,7 @@ pub fn rehearsed_spares(show: [Appearance]) -> List<(Int, Int, Int)> {
       }
 
       var free = Int(a.ends), wanted = Int(b.starts)
-      for busy in timetable {
+      for busy in rehearse(show, held_up: garments) {
         if not busy.garments.any(garment => garments.has(garment)) { continue }
         if busy.at == from and busy.task == :undress { free = max(free, busy.to) }
         if busy.at == to and busy.task == :dress { wanted = min(wanted, busy.from) }

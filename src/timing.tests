@@ -138,14 +138,7 @@ test "the changes are the rehearsal's, with the same time to spare" (
   times: [(Few, Few); 3],
 ) {
   show = show_of(drawn, times)
-  (listed, rehearsed) = (spares(show).sorted(), rehearsed_spares(show).sorted())
-  expect listed.map(one => (one.0, one.1)) == rehearsed.map(one => (one.0, one.1))
-
-  // Where two scenes start or end together, the rehearsal picks an order, and `changes` has to
-  // allow for either.
-  (starts, ends) = (Set.of(show.map(one => one.starts)), Set.of(show.map(one => one.ends)))
-  if starts.size == show.size and ends.size == show.size { expect listed == rehearsed }
-  for i, one in listed { expect one.2 <= rehearsed[i].2 }
+  expect spares(show).sorted() == rehearsed_spares(show).sorted()
 }
 
 test "two handovers that are due together each allow for the other" {

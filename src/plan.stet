@@ -75,6 +75,7 @@ fn check_size(appearances: [Appearance]) {
 }
 
 fn check_times(appearances: [Appearance]) {
+  claim succeeds == rules.has_time_for_every_change(appearances)
   claim if succeeds { rules.is_performable(appearances) }
 
   changes = timing.changes(appearances)

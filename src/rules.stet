@@ -1,6 +1,6 @@
 // What it means for a plan to be performable. These are only used in claims, and share no code with
 // timing.stet. Appearances are given by their positions.
-import ./timing { Appearance, Garment, Seconds }
+import ./timing { Appearance, Change, Garment, Seconds }
 
 // `at` is the actor's last appearance before `end`.
 pub spec fn is_last_of_actor(plan: [Appearance], actor_id: Int, at: Int, end: Int) -> Bool {
@@ -90,21 +90,62 @@ pub spec fn time_to_hand_over(plan: [Appearance], from: Int, to: Int) -> Int {
   time_to_give(plan, from, plan[to].starts) + time_to_receive(plan, to, plan[from].ends)
 }
 
-// Whatever has to happen between these two appearances has the time.
-pub spec fn has_time(plan: [Appearance], from: Int, to: Int) -> Bool {
-  if not 0 <= from < to < plan.size { return true }
+// The two are an actor's scenes running, or garments pass straight from one to the other.
+pub spec fn is_change(plan: [Appearance], from: Int, to: Int) -> Bool {
+  if not 0 <= from < to < plan.size { return false }
+  if plan[from].actor_id == plan[to].actor_id {
+    is_last_of_actor(plan, plan[to].actor_id, from, to)
+  } else {
+    passing(plan, from, to).size > 0
+  }
+}
+
+pub spec fn time_to_spare(plan: [Appearance], from: Int, to: Int) -> Int {
+  if not 0 <= from < to < plan.size { return 0 }
   gap = plan[to].starts - plan[from].ends
   if plan[from].actor_id == plan[to].actor_id {
-    not is_last_of_actor(plan, plan[to].actor_id, from, to) or time_to_change(plan, from, to) <= gap
+    gap - time_to_change(plan, from, to)
   } else {
-    passing(plan, from, to).size == 0 or time_to_hand_over(plan, from, to) <= gap
+    gap - time_to_hand_over(plan, from, to)
   }
+}
+
+// Whatever has to happen between these two appearances has the time.
+pub spec fn has_time(plan: [Appearance], from: Int, to: Int) -> Bool {
+  not is_change(plan, from, to) or time_to_spare(plan, from, to) >= 0
 }
 
 pub spec fn has_time_for_every_change(plan: [Appearance]) -> Bool {
   every to in 0..plan.size {
     every from in 0..to { has_time(plan, from, to) }
   }
+}
+
+// ## Lists of changes
+
+// The plan has this change, with just these garments and times.
+pub spec fn is_accurate(plan: [Appearance], change: Change) -> Bool {
+  (from, to) = (change.from, change.to)
+  is_change(plan, from, to)
+    and change.available == plan[to].starts - plan[from].ends
+    and change.available - change.needed == time_to_spare(plan, from, to)
+    and if plan[from].actor_id == plan[to].actor_id {
+      change.kind == :costume_change
+        and change.take_off == comes_off(plan, from, to)
+        and change.put_on == goes_on(plan, from, to)
+    } else {
+      change.kind == :handover
+        and change.take_off == passing(plan, from, to)
+        and change.put_on == passing(plan, from, to)
+    }
+}
+
+pub spec fn lists(changes: [Change], from: Int, to: Int) -> Bool {
+  any change in changes { change.from == from and change.to == to }
+}
+
+pub spec fn has_no_repeats(changes: [Change]) -> Bool {
+  changes.all_distinct(change => (change.from, change.to))
 }
 
 // ## The harm that must never happen
@@ -300,4 +341,41 @@ proof fn receiver_keeps_up(plan: [Appearance], at: Int, time: Int) {
     garment => is_held_until(plan, garment, at, time),
     garment => is_held_until(plan, garment, at, time + 1),
   )
+}
+
+// ## The harm of asking for too much
+
+// No rule asks for more than the time to take one whole costume off and put another on, and none
+// asks anything of appearances that share no actor or garment.
+pub proof fn time_for_whole_costumes_is_enough(plan: [Appearance], from: Int, to: Int) {
+  require 0 <= from < to < plan.size
+  require if have_anything_in_common(plan[from], plan[to]) {
+    plan[from].garments.sum(garment => garment.take_off)
+        + plan[to].garments.sum(garment => garment.put_on)
+      <= plan[to].starts - plan[from].ends
+  }
+
+  claim has_time(plan, from, to)
+
+  (before, after) = (plan[from], plan[to])
+  some_take_less(before.garments, garment => not stays_on(plan, garment, from, to))
+  some_take_less(after.garments, garment => not stays_on(plan, garment, from, to))
+  some_take_less(before.garments, garment => is_wanted_by(plan, garment, from, after.starts))
+  some_take_less(after.garments, garment => is_held_until(plan, garment, to, before.ends))
+  if passing(plan, from, to).first() is some(garment) {
+    prove is_next_worn(plan, garment, from, to)
+    prove have_anything_in_common(before, after)
+  }
+}
+
+proof fn some_take_less(garments: [Garment], is_picked: fn(Garment) -> Bool) {
+  claim garments.filter(is_picked).sum(one => one.take_off) <= garments.sum(one => one.take_off)
+  claim garments.filter(is_picked).sum(one => one.put_on) <= garments.sum(one => one.put_on)
+
+  filter_sum(garments, is_picked, one => one.take_off)
+  filter_sum(garments, is_picked, one => one.put_on)
+}
+
+pub spec fn have_anything_in_common(a: Appearance, b: Appearance) -> Bool {
+  a.actor_id == b.actor_id or any garment in a.garments { b.garments.has(garment) }
 }

@@ -31,14 +31,16 @@ pub data Change {
 
 pub fn Change.spare(self) -> Int { @available - @needed }
 
-spec fn all_fit(list: [Change]) -> Bool {
-  every change in list { change.needed <= change.available }
-}
-
 // Returns the changes, in the order of the appearances that they lead to.
 pub fn changes(appearances: [Appearance]) -> List<Change> {
   require every i in 1..appearances.size { appearances[i - 1].starts <= appearances[i].starts }
-  claim if all_fit(result) { rules.has_time_for_every_change(appearances) }
+  claim every change in result { rules.is_accurate(appearances, change) }
+  claim rules.has_no_repeats(result)
+  claim every to in 0..appearances.size {
+    every from in 0..to {
+      if rules.is_change(appearances, from, to) { rules.lists(result, from, to) }
+    }
+  }
 
   origins = find_origins(appearances)
   destinations = find_destinations(appearances, origins)
@@ -49,9 +51,11 @@ pub fn changes(appearances: [Appearance]) -> List<Change> {
         == rules.is_last_of_actor(appearances, actor_id, from, to)
     }
 
-    invariant if all_fit(found) {
-      every done in 0..to {
-        every from in 0..done { rules.has_time(appearances, from, done) }
+    invariant every change in found { change.to < to and rules.is_accurate(appearances, change) }
+    invariant rules.has_no_repeats(found)
+    invariant every done in 0..to {
+      every from in 0..done {
+        if rules.is_change(appearances, from, done) { rules.lists(found, from, done) }
       }
     }
 
@@ -165,8 +169,9 @@ fn find_destinations(appearances: [Appearance], origins: [Links]) -> List<Links>
 // unless someone else wears it in between.
 fn costume_change(appearances: [Appearance], origins: Links, from: Size, to: Size) -> Change {
   proved require from < to < appearances.size and are_origins(appearances, to, origins)
-  claim result.available == appearances[to].starts - appearances[from].ends
-  claim result.needed == rules.time_to_change(appearances, from, to)
+  proved require rules.is_last_of_actor(appearances, appearances[to].actor_id, from, to)
+  claim result.from == from and result.to == to and result.kind == :costume_change
+  claim rules.is_accurate(appearances, result)
 
   (before, after) = (appearances[from].garments[..], appearances[to].garments[..])
   take_off = before.filter(garment => origins.get(garment) != some(from))
@@ -196,11 +201,15 @@ fn handovers(
   proved require to < appearances.size and are_origins(appearances, to, origins)
   proved require destinations.size == appearances.size
   proved require every from in 0..to { are_destinations(appearances, from, destinations[from]) }
-  claim if all_fit(result) {
-    every from in 0..to {
-      if appearances[from].actor_id != appearances[to].actor_id {
-        rules.has_time(appearances, from, to)
-      }
+  claim every change in result {
+    change.to == to and change.kind == :handover and rules.is_accurate(appearances, change)
+  }
+
+  claim rules.has_no_repeats(result)
+  claim every from in 0..to {
+    if appearances[from].actor_id != appearances[to].actor_id
+        and rules.is_change(appearances, from, to) {
+      rules.lists(result, from, to)
     }
   }
 
@@ -210,11 +219,14 @@ fn handovers(
       if origins.get(earlier) is some(from) { seen.has(from) }
     }
 
-    invariant if all_fit(found) {
-      every from in seen {
-        if from < to and appearances[from].actor_id != appearances[to].actor_id {
-          rules.has_time(appearances, from, to)
-        }
+    invariant every change in found {
+      change.to == to and change.kind == :handover and rules.is_accurate(appearances, change)
+    }
+
+    invariant rules.has_no_repeats(found) and every change in found { seen.has(change.from) }
+    invariant every from in seen {
+      if from < to and appearances[from].actor_id != appearances[to].actor_id {
+        rules.lists(found, from, to)
       }
     }
 
@@ -245,12 +257,19 @@ fn handover(
 ) -> Change {
   proved require from < to < appearances.size and are_origins(appearances, to, origins)
   proved require are_destinations(appearances, from, destinations)
-  claim result.available == appearances[to].starts - appearances[from].ends
-  claim result.needed == rules.time_to_hand_over(appearances, from, to)
+  proved require appearances[from].actor_id != appearances[to].actor_id
+  proved require rules.is_change(appearances, from, to)
+  claim result.from == from and result.to == to and result.kind == :handover
+  claim rules.is_accurate(appearances, result)
 
   giver = appearances[from]
   receiver = appearances[to]
   passed = receiver.garments.filter(garment => origins.get(garment) == some(from))
+  proof filter_same(
+    receiver.garments,
+    garment => origins.get(garment) == some(from),
+    garment => rules.is_next_worn(appearances, garment, from, to),
+  )
   comes_off_first = giver.garments.filter(garment => {
     is_wanted_by(appearances, destinations, garment, giver.actor_id, receiver.starts)
   })

@@ -18,9 +18,26 @@ import ./fitters
 import ./fitting_notes
 import ./garments
 import ./measurements
+import ./plan
 import ./productions
 import ./quick_changes
 import ./scenes
+
+// ## Rules for every route, including any that's added
+// `db.wrapped` is one attempt at a request's transaction. If that fails, it's rolled back.
+
+// Nothing is written once a plan has been read, so the plan that's checked is the one that's saved.
+claim before Db.write() inside db.wrapped { not plan.load called }
+
+// No handler goes on to commit after `plan.revise` has refused its edit.
+claim before Db.commit(_) inside db.change, db.Database.migrate {
+  plan.revise never failed or db.wrapped failed _
+}
+
+// Permission to edit a plan only comes with that check.
+claim never uses access.lock_production except [plan.revise]
+
+// ## The server
 
 fn add_routes(edit router: http.Router<Text>) {
   accounts.add_routes(edit router)

@@ -19,13 +19,17 @@ pub fn revise<R: Owned>(
   production_id: Int,
   make_edit: fn(edit Tx, Revision) -> R fails error.Error,
 ) -> R {
-  // The plan that's checked is the locked production's, and is read under the lock.
+  // The plan that's checked is the locked production's, and is read under the lock. main.stet
+  // claims that nothing is written after that.
   claim before load(_, view) {
     any access.lock_production(_, _, _) returned locked { locked.view == view }
   }
 
-  claim if succeeds {
-    any load(_, _) returned plan { rules.is_performable(plan) }
+  claim if succeeds { last load returned plan and rules.is_performable(plan) }
+
+  // An edit that could be made is only refused if the plan is too large or lacks time.
+  claim every load(_, _) returned plan {
+    succeeds == (is_within_limits(plan) and rules.has_time_for_every_change(plan))
   }
 
   revision = access.lock_production(edit tx, designer, production_id)
@@ -64,7 +68,14 @@ pub fn load(edit tx: Tx, view: View) -> List<Appearance> {
   })
 }
 
+spec fn is_within_limits(plan: [Appearance]) -> Bool {
+  plan.sum(appearance => appearance.garments.size) <= 50_000
+    and every appearance in plan { appearance.garments.size <= 100 }
+}
+
 fn check_size(appearances: [Appearance]) {
+  claim succeeds == is_within_limits(appearances)
+
   if appearances.sum(appearance => appearance.garments.size) > max_assignments {
     fail error.conflict("a production can have {max_assignments} assignments", code: "too_large")
   }

@@ -53,11 +53,50 @@ data Worn is Row {
 // Returns the production's appearances in the order that they start. An actor appears in a scene if
 // they wear something in it.
 pub fn load(edit tx: Tx, view: View) -> List<Appearance> {
+  claim if succeeds { last Tx.all<Worn> returned worn and has_just(result, worn) }
+
   worn = tx.all<Worn>("""
     select actor_id, scene_id, starts, ends, garment_id, take_off_seconds, put_on_seconds
     from {access.assignments(view)} join {access.garments(view)} on garment.id = garment_id
     order by starts, scene_id, actor_id, garment_id
     """)
+  appearances_of(worn)
+}
+
+spec fn wears(appearance: Appearance, garment: Garment, row: Worn) -> Bool {
+  (appearance.actor_id, appearance.scene_id) == (row.actor_id, row.scene_id)
+    and (garment.id, garment.take_off, garment.put_on)
+      == (row.garment_id, row.take_off_seconds, row.put_on_seconds)
+}
+
+spec fn has_times_of(appearance: Appearance, row: Worn) -> Bool {
+  (appearance.scene_id, appearance.starts, appearance.ends) == (row.scene_id, row.starts, row.ends)
+}
+
+// No assignment is lost or made up, and each appearance has its scene's times.
+spec fn has_just(plan: [Appearance], worn: [Worn]) -> Bool {
+  loses_none = every row in worn {
+    any appearance in plan {
+      any garment in appearance.garments { wears(appearance, garment, row) }
+    }
+  }
+
+  adds_none = every appearance in plan {
+    every garment in appearance.garments {
+      any row in worn { wears(appearance, garment, row) }
+    }
+  }
+
+  keeps_times = every appearance in plan {
+    any row in worn { has_times_of(appearance, row) }
+  }
+
+  loses_none and adds_none and keeps_times
+}
+
+fn appearances_of(worn: [Worn]) -> List<Appearance> {
+  claim has_just(result, worn)
+
   worn.chunks_by(row => (row.scene_id, row.actor_id)).map(costume => {
     Worn { actor_id, scene_id, starts, ends, .. } = costume[0]
     garments = costume.map(row => {

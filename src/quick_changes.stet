@@ -7,6 +7,7 @@ import server/http
 import server/verbs { Verbs }
 import ./access { Member, View }
 import ./plan
+import ./rules
 import ./timing { Appearance, Change, Garment, Kind, Seconds }
 
 pub fn add_routes(edit router: http.Router<Text>) {
@@ -40,18 +41,70 @@ data QuickChange {
 data Report is Json { items: List<QuickChange>, next: Text? }
 
 fn list_quick_changes(member: Member, edit tx: Tx, production: Int, wanted: Wanted) -> Report {
+  claim if succeeds {
+    last plan.load returned appearances and any find_quick(_, _) returned quick {
+      rules.are_the_quick_changes(appearances, quick, wanted.max_spare_seconds)
+        and is_page_of(appearances, quick, wanted.after, result)
+    }
+  }
+
   view = access.view_production(edit tx, member, production)
   appearances = plan.load(edit tx, view)
-  quick = timing.changes(appearances)
-    .filter(change => is_quick(change, wanted.max_spare_seconds))
-    .sorted_by(change => appearances[change.from].ends)
-
-  rest = quick.last_items(max(quick.size - wanted.after, 0))
-  page = first_page(rest, names_per_page)
+  quick = find_quick(appearances, wanted.max_spare_seconds)
   names = load_names(edit tx, member, view)
+  names.report(appearances, quick, wanted.after, names_per_page)
+}
+
+// The report shows the changes from `after` on, with none skipped. If it stops before the end, it
+// has shown at least one, and says where to go on.
+spec fn is_page_of(appearances: [Appearance], quick: [Change], after: Int, report: Report) -> Bool {
+  start = min(after, quick.size)
+  end = start + report.items.size
+  0 <= start <= end <= quick.size
+    and (every i, item in report.items { shows(appearances, quick[start + i], item) })
+    and if report.next is some(next) {
+      start < end < quick.size and next == signed_decimal(end)
+    } else {
+      end == quick.size
+    }
+}
+
+spec fn shows(appearances: [Appearance], change: Change, item: QuickChange) -> Bool {
+  from = appearances.get(change.from) else return false
+  to = appearances.get(change.to) else return false
+  item.kind == change.kind
+    and (item.from.scene.id, item.from.actor.id) == (from.scene_id, from.actor_id)
+    and (item.to.scene.id, item.to.actor.id) == (to.scene_id, to.actor_id)
+    and item.take_off.map(garment => garment.id) == change.take_off.map(garment => garment.id)
+    and item.put_on.map(garment => garment.id) == change.put_on.map(garment => garment.id)
+    and item.available_seconds == change.available
+    and item.needed_seconds == change.needed
+    and item.spare_seconds == change.available - change.needed
+}
+
+fn find_quick(appearances: [Appearance], max_spare: Seconds) -> List<Change> {
+  claim rules.are_the_quick_changes(appearances, result, max_spare)
+
+  timing.changes(appearances)
+    .filter(change => is_quick(change, max_spare))
+    .sorted_by(change => appearances[change.from].ends)
+}
+
+fn Names.report(
+  self,
+  appearances: [Appearance],
+  quick: [Change],
+  after: Size,
+  limit: Int,
+) -> Report {
+  require limit > 0
+  claim is_page_of(appearances, quick, after, result)
+
+  rest = quick.last_items(max(quick.size - after, 0))
+  page = first_page(rest, limit)
   Report {
-    items: page.map(change => names.describe(change, appearances)),
-    next: if rest.size > page.size { "{wanted.after + page.size}" } else { none },
+    items: page.map(change => @describe(change, appearances)),
+    next: if rest.size > page.size { "{after + page.size}" } else { none },
   }
 }
 
@@ -63,6 +116,9 @@ fn is_quick(change: Change, max_spare: Seconds) -> Bool {
 // Returns changes from the front until they have `limit` names. Besides its garments, each names a
 // scene, an actor and a fitter at both ends.
 fn first_page(changes: [Change], limit: Int) -> [Change] {
+  claim result.is_prefix_of(changes)
+  claim if limit > 0 and not changes.is_empty() { not result.is_empty() }
+
   var names = 0
   for at, change in changes {
     if names >= limit { return changes[..at] }
@@ -73,12 +129,15 @@ fn first_page(changes: [Change], limit: Int) -> [Change] {
 }
 
 // Each is by id, but `fitters` is by the actor's.
-data Names {
+type Names {
   scenes: Map<Int, Scene>,
   garments: Map<Int, Named>,
   actors: Map<Int, Named>,
   fitters: Map<Int, Named>,
 }
+  claim every id, scene in @scenes { scene.id == id }
+  claim every id, garment in @garments { garment.id == id }
+  claim every id, actor in @actors { actor.id == id }
 
 data Responsible is Row { actor_id: Int, fitter: Named }
 
@@ -111,6 +170,8 @@ fn load_names(edit tx: Tx, member: Member, view: View) -> Names {
 }
 
 fn Names.describe(self, change: Change, appearances: [Appearance]) -> QuickChange {
+  claim shows(appearances, change, result)
+
   QuickChange {
     kind: change.kind,
     from: @end(appearances[change.from]),

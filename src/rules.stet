@@ -121,6 +121,14 @@ pub spec fn has_time_for_every_change(plan: [Appearance]) -> Bool {
   }
 }
 
+// The change has something to take off or put on, and at most this much time to spare.
+pub spec fn is_quick(plan: [Appearance], from: Int, to: Int, max_spare: Int) -> Bool {
+  is_change(plan, from, to)
+    and time_to_spare(plan, from, to) <= max_spare
+    and (plan[from].actor_id != plan[to].actor_id
+      or comes_off(plan, from, to).size + goes_on(plan, from, to).size > 0)
+}
+
 // ## Lists of changes
 
 // The plan has this change, with just these garments and times.
@@ -146,6 +154,24 @@ pub spec fn lists(changes: [Change], from: Int, to: Int) -> Bool {
 
 pub spec fn has_no_repeats(changes: [Change]) -> Bool {
   changes.all_distinct(change => (change.from, change.to))
+}
+
+// The list has each of the plan's quick changes once, and nothing else, in running order.
+pub spec fn are_the_quick_changes(plan: [Appearance], changes: [Change], max_spare: Int) -> Bool {
+  all_are_quick = every change in changes {
+    is_accurate(plan, change) and is_quick(plan, change.from, change.to, max_spare)
+  }
+
+  has_them_all = every to in 0..plan.size {
+    every from in 0..to {
+      if is_quick(plan, from, to, max_spare) { lists(changes, from, to) }
+    }
+  }
+
+  all_are_quick
+    and has_them_all
+    and has_no_repeats(changes)
+    and every i in 1..changes.size { plan[changes[i - 1].from].ends <= plan[changes[i].from].ends }
 }
 
 // ## The harm that must never happen

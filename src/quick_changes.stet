@@ -1,7 +1,9 @@
 // The report of a production's quick changes. The whole department reads it, so it has nothing that
 // only an actor's fitters may see.
+import error
 import json { Json }
 import sql { Row }
+import xxh
 import server/db { Tx }
 import server/http
 import server/verbs { Verbs }
@@ -18,7 +20,27 @@ pub fn add_routes(edit router: http.Router<Text>) {
 // production has a second page.
 const names_per_page = 40_000
 
-data Wanted is http.Query { max_spare_seconds: Seconds = 300, after: Size = 0 }
+// Where a page starts. An edit can move changes from one page to another, so a report's `next` also
+// has a checksum of the changes before that, as in "5000.8127".
+data Bookmark { position: Size = 0, checksum: u64? = none }
+
+Bookmark is Shown {
+  fn text(self) -> Text {
+    if @checksum is some(checksum) { "{@position}.{checksum}" } else { "{@position}" }
+  }
+}
+
+Bookmark is FromText {
+  misfit = "must be the value of next from an earlier page"
+  fn read(text: Str) -> Bookmark? {
+    (front, back) = text.cut('.')
+    position = try Size.of(try front.to_int())
+    digits = back else return Bookmark { position }
+    Bookmark { position, checksum: try digits.to_u64() }
+  }
+}
+
+data Wanted is http.Query { max_spare_seconds: Seconds = 300, after: Bookmark = Bookmark {} }
 
 data Named is Row { id: Int, name: Text }
 data Scene is Row { id: Int, name: Text, starts: Seconds, ends: Seconds }
@@ -38,21 +60,22 @@ data QuickChange {
   spare_seconds: Int,
 }
 
-data Report is Json { items: List<QuickChange>, next: Text? }
+data Report is Json { items: List<QuickChange>, next: Bookmark? }
 
 fn list_quick_changes(member: Member, edit tx: Tx, production: Int, wanted: Wanted) -> Report {
   claim if succeeds {
     last plan.load returned appearances and any find_quick(_, _) returned quick {
       rules.are_the_quick_changes(appearances, quick, wanted.max_spare_seconds)
-        and is_page_of(appearances, quick, wanted.after, result)
+        and is_page_of(appearances, quick, wanted.after.position, result)
     }
   }
 
   view = access.view_production(edit tx, member, production)
   appearances = plan.load(edit tx, view)
   quick = find_quick(appearances, wanted.max_spare_seconds)
+  check_bookmark(appearances, quick, wanted.after)
   names = load_names(edit tx, member, view)
-  names.report(appearances, quick, wanted.after, names_per_page)
+  names.report(appearances, quick, wanted.after.position, names_per_page)
 }
 
 // The report shows the changes from `after` on, with none skipped. If it stops before the end, it
@@ -63,7 +86,7 @@ spec fn is_page_of(appearances: [Appearance], quick: [Change], after: Int, repor
   0 <= start <= end <= quick.size
     and (every i, item in report.items { shows(appearances, quick[start + i], item) })
     and if report.next is some(next) {
-      start < end < quick.size and next == signed_decimal(end)
+      start < end < quick.size and next.position == end
     } else {
       end == quick.size
     }
@@ -104,7 +127,36 @@ fn Names.report(
   page = first_page(rest, limit)
   Report {
     items: page.map(change => @describe(change, appearances)),
-    next: if rest.size > page.size { "{after + page.size}" } else { none },
+    next: if rest.size > page.size {
+      bookmark_at(appearances, quick, after + page.size)
+    } else {
+      none
+    },
+  }
+}
+
+fn bookmark_at(appearances: [Appearance], quick: [Change], position: Size) -> Bookmark {
+  var hash = xxh.Xxh64.new()
+  for change in quick.first_items(position) {
+    (from, to) = (appearances[change.from], appearances[change.to])
+    numbers = [
+      from.scene_id,
+      from.actor_id,
+      to.scene_id,
+      to.actor_id,
+      change.available,
+      change.needed,
+    ]
+    for number in numbers { hash.add(u64.wrap(number).le_bytes()) }
+  }
+
+  Bookmark { position, checksum: hash.digest() }
+}
+
+// Fails unless the earlier pages would still list the same changes, with the same times.
+fn check_bookmark(appearances: [Appearance], quick: [Change], given: Bookmark) {
+  if given.checksum is not none and given != bookmark_at(appearances, quick, given.position) {
+    fail error.conflict("the earlier pages have changed, so start again", code: "report_changed")
   }
 }
 

@@ -84,3 +84,56 @@ test "a page ends once it has enough names" {
   three = List.filled(3, change)
   expect [1, 8, 9, 16, 17, 99].map(limit => first_page(three, limit).size) == [1, 1, 2, 2, 3, 3]
 }
+
+// In each of four scenes, Ann and Bo swap hats. That makes 12 changes, which tie in fours.
+fn swapping_hats() -> List<Appearance> {
+  List.filled_by(8, i => {
+    (scene_id, actor_id) = (i / 2, i % 2)
+    hat = Garment { id: (scene_id + actor_id) % 2, take_off: 1, put_on: 1 }
+    Appearance {
+      actor_id,
+      scene_id,
+      starts: 10 * scene_id,
+      ends: 10 * scene_id + 5,
+      garments: [hat],
+    }
+  })
+}
+
+fn blank_names() -> Names {
+  named = Map.of([0, 1], id => (id, Named { id, name: "" }))
+  scenes = Map.of([0, 1, 2, 3], id => (id, Scene { id, name: "", starts: 0, ends: 1 }))
+  Names { scenes, garments: named, actors: named, fitters: named }
+}
+
+test "pages of any size, put together, are the whole report" {
+  (show, names, limit) = (swapping_hats(), blank_names(), each(1..100))
+  quick = find_quick(show, 300)
+  var items = List<QuickChange>(), after = Bookmark {}
+  loop {
+    check_bookmark(show, quick, after)
+    page = names.report(show, quick, after.position, limit)
+    items.extend(page.items)
+    next = page.next else break
+    after = Bookmark.read("{next}") else panic("a bookmark can be read back")
+  }
+
+  expect items.size == 12 and items == names.report(show, quick, 0, names_per_page).items
+}
+
+test "a bookmark is refused just if an edit has altered the changes before it" {
+  show = swapping_hats()
+  after = bookmark_at(show, find_quick(show, 300), 4)
+  without_last_scene = show[..6]
+  check_bookmark(without_last_scene, find_quick(without_last_scene, 300), after)
+
+  var slower = copy show
+  slower[0].ends += 1
+  edited = each(copy show[2..], slower, [])
+  expect check_bookmark(edited, find_quick(edited, 300), after) fails error.Error {
+    status: 409,
+    ..,
+  }
+}
+
+expect ["", "-1", "x", "4.", "4.x", "4.5.6"].all(text => Bookmark.read(text) is none)

@@ -47,7 +47,8 @@ def try_plan(dee, actor_count, costume_size, stride):
     handovers = min(costume_size, actor_count - 1) if stride else 1
     total = (scene_count - 1) * actor_count * (1 + handovers)
     report = timed("the report", 200, "GET", "quick-changes")
-    assert 0 < len(report["items"]) < total and report["next"] == str(len(report["items"]))
+    assert 0 < len(report["items"]) < total and report["next"].split(".")[0] == str(len(report["items"]))
+    timed("its second page", 200, "GET", f"quick-changes?after={report['next']}")
     last_page = timed("its last page", 200, "GET", f"quick-changes?after={total - 1}")
     assert len(last_page["items"]) == 1 and "next" not in last_page
 

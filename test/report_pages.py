@@ -51,3 +51,12 @@ with running() as admin:
         assert sorted(listed) == sorted(one for one in expected if one[1] <= max_spare)
         times = [item["from"]["scene"]["ends"] for item in items]
         assert times == sorted(times)
+
+    # Cutting the first scene moves every later change up, some of them onto a page that's been read.
+    first_page = dee.expect(200, "GET", f"{show}/quick-changes")
+    second = f"{show}/quick-changes?after={first_page['next']}"
+    dee.expect(204, "DELETE", f"{show}/scenes/{scenes[-1]}")
+    dee.expect(200, "GET", second)
+    dee.expect(204, "DELETE", f"{show}/scenes/{scenes[0]}")
+    status, answer = dee.call("GET", second)
+    assert status == 409 and answer["code"] == "report_changed", status

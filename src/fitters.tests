@@ -1,6 +1,10 @@
+import keys
 import tasks
-import server/scenarios
-import ./harness { hire, new_show, assign_fitters, with_server }
+import server/scenarios { Call, Reply }
+import server/test_db
+import ./harness {
+  Fitting, assign_fitters, fake_keys, hire, new_fitting, new_show, run_server, with_server,
+}
 
 with scenarios
 
@@ -49,5 +53,117 @@ test "of lists that are saved at once, one is kept whole" {
 
     expect statuses == [204, 204, 204, 204]
     expect sue.get("/actors/{ann}/fitters").int_at("fitters.size") == 1
+  })
+}
+
+// ## A fitter who is working while they're taken off the actor
+
+// Fay has measured Ann, and written a note.
+fn fitting_under_way() -> Fitting {
+  fitting = new_fitting()
+  fay = fitting.fay.client
+  expect fay.put("/actors/1/measurements/waist", `{"millimeters":713}`).status() == 204
+  expect fay.post("/actors/1/notes", `{"text":"Waist 713"}`).status() == 201
+  _ = tasks.map_index(8, _ => fay.get("/actors"))  // This opens more connections.
+  fitting
+}
+
+fn private_rows() -> List<List<Text?>> {
+  test_db.rows(
+    "select name || millimeters from measurement union all select text from fitting_note order by 1"
+  )
+}
+
+// Each write to an actor's private rows, with its status when it's allowed.
+const private_writes: List<(Str, Str, Str, Int)> = [
+  ("PUT", "/actors/1/measurements/waist", `{"millimeters":1}`, 204),
+  ("DELETE", "/actors/1/measurements/waist", "", 204),
+  ("POST", "/actors/1/notes", `{"text":"Hem"}`, 201),
+  ("DELETE", "/actors/1/notes/1", "", 204),
+]
+
+fn take_fay_off(sue: scenarios.TestClient) -> Call {
+  sue.new_request("PUT", "/actors/1/fitters", `{"fitter_ids":[]}`)
+}
+
+data Answer { reply: Reply, was_held_up: Bool }
+
+// Runs the statements in a transaction, which keeps its locks while two requests are sent in order.
+fn send_behind(statements: [sql.Statement], first: Call, second: Call) -> (Answer, Answer) {
+  released_at = Clock.monotonic() + 1s
+  (_, to_first, to_second) = tasks.all(
+    () => with db.Pool = db.new_pool(), db.Db = test_db.of_scene() {
+      db.transaction_no_retry(tx => {
+        for statement in statements { tx.execute(statement) }
+        _ = tasks.sleep(1s)
+      })
+    },
+    () => send_after(200ms, first, released_at),
+    () => send_after(400ms, second, released_at),
+  )
+
+  (to_first, to_second)
+}
+
+fn send_after(delay: Duration, call: Call, released_at: MonotonicTime) -> Answer {
+  _ = tasks.sleep(delay)
+  reply = call.send()
+  Answer { reply, was_held_up: Clock.monotonic() >= released_at }
+}
+
+test "a write that was let in is refused if the supervisor's change is saved first"
+    with Keys, keys.KeyChecks = fake_keys() {
+  (method, path, body, _) = each(private_writes)
+  run_server(() => {
+    Fitting { sue, fay, .. } = fitting_under_way()
+    before = private_rows()
+    (removal, write) = send_behind(
+      ["lock table actor_fitter in share mode"],
+      take_fay_off(sue),
+      fay.client.new_request(method, path, body),
+    )
+
+    expect removal.reply.status() == 204
+    expect write.was_held_up and write.reply.status() == 403
+    expect private_rows() == before
+  })
+}
+
+test "the supervisor isn't answered until a write that's under way has been saved"
+    with Keys, keys.KeyChecks = fake_keys() {
+  (method, path, body, status) = each(private_writes)
+  run_server(() => {
+    Fitting { sue, fay, .. } = fitting_under_way()
+    before = private_rows()
+    (write, removal) = send_behind(
+      ["lock table measurement, fitting_note in share mode"],
+      fay.client.new_request(method, path, body),
+      take_fay_off(sue),
+    )
+
+    expect write.reply.status() == status and private_rows() != before
+    expect removal.was_held_up and removal.reply.status() == 204
+  })
+}
+
+test "a read that was let in shows nothing that's saved after the fitter is taken off"
+    with Keys, keys.KeyChecks = fake_keys() {
+  path = each("/actors/1/measurements", "/actors/1/notes")
+  run_server(() => {
+    Fitting { sue, fay, .. } = fitting_under_way()
+    before = fay.client.get(path).body
+    (read, removal) = send_behind(
+      [
+        "lock table measurement, fitting_note",
+        "update measurement set millimeters = 802",
+        "update fitting_note set text = 'Waist 802'",
+      ],
+      fay.client.new_request("GET", path, ""),
+      take_fay_off(sue),
+    )
+
+    expect not removal.was_held_up and removal.reply.status() == 204
+    expect read.was_held_up and read.reply.body == before
+    expect fay.client.get(path).status() == 403
   })
 }

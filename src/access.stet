@@ -64,6 +64,10 @@ pub Member is verbs.Caller<Text> {
 }
 
 fn member_of(caller: SignedIn<Text>) -> Member {
+  claim if succeeds {
+    caller.id.to_int() == some(result.id) and caller.role == Int(result.role)
+  }
+
   role =
     Role.all.get(caller.role) else fail error.forbidden("the administrator only manages accounts")
   Member { id: caller.id.to_int() else panic("sign_in names a member by their account's id"), role }
@@ -74,6 +78,8 @@ pub check Designer { pub readonly member: Member }
 pub Designer is verbs.Caller<Text> {
   checks = ["member", "designer"]
   fn admit(take by: SignedIn<Text>, _given: (), edit _tx: NoDatabase) -> Designer {
+    claim if succeeds { by.role == Int(Role.designer) }
+
     member = member_of(by)
     if member.role != :designer { fail error.forbidden("only a designer may do that") }
     Designer { member }
@@ -85,6 +91,8 @@ pub check Supervisor { pub readonly member: Member }
 pub Supervisor is verbs.Caller<Text> {
   checks = ["member", "supervisor"]
   fn admit(take by: SignedIn<Text>, _given: (), edit _tx: NoDatabase) -> Supervisor {
+    claim if succeeds { by.role == Int(Role.supervisor) }
+
     member = member_of(by)
     if member.role != :supervisor { fail error.forbidden("only a supervisor may do that") }
     Supervisor { member }
@@ -99,13 +107,27 @@ data ActorInPath { actor: Int }
 pub AssignedFitter is verbs.Caller<Text> {
   checks = ["member", "assigned fitter"]
   fn admit(take by: SignedIn<Text>, given: ActorInPath, edit tx: Tx) -> AssignedFitter {
+    claim if succeeds { by.role == Int(Role.fitter) }
+    claim if succeeds {
+      by.id.to_int() == some(result.member.id) and result.actor_id == given.actor
+    }
+
     member = member_of(by)
     check_assigned(edit tx, member, given.actor)
     AssignedFitter { member, actor_id: given.actor }
   }
 }
 
+// The database has said that this fitter is assigned to this actor.
+pub spec fn was_checked(fitter: AssignedFitter) -> Bool {
+  any check_assigned(_, member, actor_id) returned _ {
+    member.id == fitter.member.id and actor_id == fitter.actor_id
+  }
+}
+
 fn check_assigned(edit tx: Tx, member: Member, actor_id: Int) {
+  claim if succeeds { member.role == :fitter and last Tx.one<Int> returned some(_) }
+
   found = tx.one<Int>(
     "select 1 from {ActorFitters.rows()} where actor_id = {actor_id} and fitter_id = {member.id}"
   )
@@ -151,6 +173,8 @@ pub fn lock_fitters_of(
   _: Supervisor,
   actor_id: Int,
 ) -> sql.Writable<ActorFitters, sql.Everyone> {
+  claim if succeeds { lock_actor(id: actor_id) returned _ }
+
   lock_actor(edit tx, actor_id)
   ActorFitters.rows().restrict_to("actor_id = {actor_id}")
 }
@@ -165,6 +189,9 @@ fn lock_actor(edit tx: Tx, id: Int) {
 // A read sees the database as it was when the fitter was admitted. A write doesn't, so it asks
 // again under the lock that a supervisor takes.
 fn keep_assigned(edit tx: Tx, fitter: AssignedFitter) {
+  claim before check_assigned(_, _, actor_id) { lock_actor(id: actor_id) returned _ }
+  claim if succeeds { was_checked(fitter) }
+
   lock_actor(edit tx, fitter.actor_id)
   check_assigned(edit tx, fitter.member, fitter.actor_id)
 }
@@ -184,6 +211,8 @@ pub fn measurements_to_edit(
   edit tx: Tx,
   fitter: AssignedFitter,
 ) -> sql.Writable<Measurements, sql.Everyone> {
+  claim if succeeds { keep_assigned(fitter: fitter) returned _ }
+
   keep_assigned(edit tx, fitter)
   Measurements.rows().restrict_to("actor_id = {fitter.actor_id}")
 }
@@ -203,6 +232,8 @@ pub fn fitting_notes_to_edit(
   edit tx: Tx,
   fitter: AssignedFitter,
 ) -> sql.Writable<FittingNotes, sql.Everyone> {
+  claim if succeeds { keep_assigned(fitter: fitter) returned _ }
+
   keep_assigned(edit tx, fitter)
   FittingNotes.rows().restrict_to("actor_id = {fitter.actor_id}")
 }

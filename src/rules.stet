@@ -305,10 +305,7 @@ proof fn giver_keeps_up(plan: [Appearance], at: Int, time: Int) {
   claim time_to_give(plan, at, time) <= max(time - plan[at].ends, 0)
   decreases time + 1
 
-  if time < 0 {
-    filter_none(plan[at].garments, garment => is_wanted_by(plan, garment, at, time))
-    return
-  }
+  if time < 0 { return }
 
   due = plan[at].garments.first_where(garment => {
     is_wanted_by(plan, garment, at, time) and not is_wanted_by(plan, garment, at, time - 1)
@@ -327,11 +324,6 @@ proof fn giver_keeps_up(plan: [Appearance], at: Int, time: Int) {
   }
 
   giver_keeps_up(plan, at, time - 1)
-  filter_same(
-    plan[at].garments,
-    garment => is_wanted_by(plan, garment, at, time),
-    garment => is_wanted_by(plan, garment, at, time - 1),
-  )
 }
 
 // Likewise, stepping on to a moment when something comes free for the receiver.
@@ -340,10 +332,7 @@ proof fn receiver_keeps_up(plan: [Appearance], at: Int, time: Int) {
   claim time_to_receive(plan, at, time) <= max(plan[at].starts - time, 0)
   decreases 604_801 - time
 
-  if time > 604_800 {
-    filter_none(plan[at].garments, garment => is_held_until(plan, garment, at, time))
-    return
-  }
+  if time > 604_800 { return }
 
   freed = plan[at].garments.first_where(garment => {
     is_held_until(plan, garment, at, time) and not is_held_until(plan, garment, at, time + 1)
@@ -362,11 +351,6 @@ proof fn receiver_keeps_up(plan: [Appearance], at: Int, time: Int) {
   }
 
   receiver_keeps_up(plan, at, time + 1)
-  filter_same(
-    plan[at].garments,
-    garment => is_held_until(plan, garment, at, time),
-    garment => is_held_until(plan, garment, at, time + 1),
-  )
 }
 
 // ## The harm of asking for too much
@@ -394,12 +378,10 @@ pub proof fn time_for_whole_costumes_is_enough(plan: [Appearance], from: Int, to
   }
 }
 
+// Some of the garments take no longer than all of them.
 proof fn some_take_less(garments: [Garment], is_picked: fn(Garment) -> Bool) {
   claim garments.filter(is_picked).sum(one => one.take_off) <= garments.sum(one => one.take_off)
   claim garments.filter(is_picked).sum(one => one.put_on) <= garments.sum(one => one.put_on)
-
-  filter_sum(garments, is_picked, one => one.take_off)
-  filter_sum(garments, is_picked, one => one.put_on)
 }
 
 pub spec fn have_anything_in_common(a: Appearance, b: Appearance) -> Bool {

@@ -52,6 +52,8 @@ pub fn changes(appearances: [Appearance]) -> List<Change> {
     }
 
     invariant every change in found { change.to < to and rules.is_accurate(appearances, change) }
+
+    // The changes that are added next all lead to `to`, so none repeats an earlier one.
     invariant rules.has_no_repeats(found)
     invariant every done in 0..to {
       every from in 0..done {

@@ -12,9 +12,9 @@
 2. An actor always has the time to take off one scene's garments and put on the next one's.
 3. A garment that passes between actors always has the time to come off one and go on the other.
 4. A refused edit changes nothing.
-5. Only an actor's current fitters see that actor's measurements and fitting notes, in any reply.
+5. Only an actor's current fitters see that actor's measurements and fitting notes, or can tell how many there are, from any reply.
 6. Only designers change a production, and only a supervisor assigns fitters.
-7. The quick-change report leaves out no quick change, and gives the right time to spare for each.
+7. The quick-change report, over all its pages, has each quick change once, and gives the right time to spare for each.
 
 ## Other rules
 - A garment that an actor wears in two scenes running stays on and takes no time, unless someone else wears it in between.
@@ -23,5 +23,6 @@
 - An actor counts as being in a scene only if they're assigned a garment in it.
 - Removing an assignment, cutting a scene or a garment, and changing a garment's times are checked like any other edit.
 - Fitting notes are as private as measurements, since they often quote one. Any of the actor's current fitters may delete a note, and a note stays when its garment is cut.
-- Each actor's notes are numbered from 1, so an id says nothing of another actor's. A deleted note's id isn't used again.
+- Each actor's notes are numbered from 1, so an id says nothing of another actor's. A deleted note's id isn't used again. Notes from when all actors shared one numbering keep their ids, and their actor's go on from there.
+- Once a supervisor has been told that a fitter is off an actor, no write of that fitter's is saved. A read that had already begun may still be answered, with what was there when it began.
 - A fitter whose token is revoked stays an actor's fitter until a supervisor changes the list.

@@ -65,3 +65,19 @@ test "a measurement isn't in an error or the log" {
     expect not since.was_logged("7139")
   })
 }
+
+test "a retry doesn't undo a measurement that was taken since" {
+  (method, body) = each(("PUT", `{"millimeters":700}`), ("DELETE", ""))
+  with_server(() => {
+    Fitting { ann, fay, .. } = new_fitting()
+    (path, retrying) =
+      ("/actors/{ann}/measurements", fay.client.with_header("idempotency-key", "k"))
+    expect fay.client.put("{path}/waist", `{"millimeters":690}`).status() == 204
+    expect retrying.call(method, "{path}/waist", body).status() == 204
+    expect fay.client.put("{path}/waist", `{"millimeters":713}`).status() == 204
+
+    retried = retrying.call(method, "{path}/waist", body)
+    expect fay.client.get(path).int_at("items.0.millimeters") == 713
+    expect retried.status() == 409 and retried.text_at("code") == "already_done"
+  })
+}

@@ -12,10 +12,12 @@ import ./wire { Name, Paging }
 pub fn add_routes(edit router: http.Router<Text>) {
   router.query("GET /accounts", list_accounts)
   router.change("POST /accounts", add_account)
-
-  // A token is never stored, so a retry can't be sent the same one. It gets a new one.
-  router.change("POST /accounts/:id/token", replace_token, key: :ignored)
   router.change("DELETE /accounts/:id/token", revoke_token)
+}
+
+// A token is never stored, so a retry can't be sent the same one. It gets a new one.
+pub fn add_new_token_route(edit router: http.Router<Text>) {
+  router.change("POST /accounts/:id/token", replace_token, key: :ignored)
 }
 
 data Account is Json, Row { id: Int, name: Text, role: Role, has_token: Bool }

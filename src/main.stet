@@ -9,6 +9,7 @@ import system
 import server/config
 import server/db { Db }
 import server/http
+import server/verbs { Verbs }
 import ./access
 import ./accounts
 import ./actors
@@ -61,6 +62,17 @@ claim never uses access.next_note_id except [fitting_notes.add_note]
 // ## The server
 
 fn add_routes(edit router: http.Router<Text>) {
+  add_routes_that_take_retries(edit router)
+  accounts.add_new_token_route(edit router)
+}
+
+fn add_routes_that_take_retries(edit router: http.Router<Text>) {
+  // Each write heeds an Idempotency-Key. Even a PUT or a DELETE has to, or its retry would undo
+  // what was saved in between.
+  claim before Verbs.change(_, _, _, key) { key != :ignored }
+  claim never uses http.Router.ignore_idempotency_keys
+  claim never uses Verbs.write
+
   accounts.add_routes(edit router)
   actors.add_routes(edit router)
   fitters.add_routes(edit router)

@@ -12,8 +12,8 @@ pub fn add_routes(edit router: http.Router<Text>) {
   // Nothing of these requests or their replies is kept for a retry.
   router.with(http.Options { sensitive: true }, group => {
     group.query("GET /actors/:actor/measurements", list_measurements)
-    group.change("PUT /actors/:actor/measurements/:name", set_measurement, key: :ignored)
-    group.change("DELETE /actors/:actor/measurements/:name", delete_measurement, key: :ignored)
+    group.change("PUT /actors/:actor/measurements/:name", set_measurement)
+    group.change("DELETE /actors/:actor/measurements/:name", delete_measurement)
   })
 }
 

@@ -47,7 +47,11 @@ test "a fitter who is replaced loses even what they measured, and the new one ga
     expect retrying.put("{path}/waist", `{"millimeters":713}`).status() == 204
     expect assign_fitters(sue, ann, [fin.id]).status() == 204
     expect fay.client.get(path).status() == 403
-    expect retrying.put("{path}/waist", `{"millimeters":713}`).status() == 403
+    expect fay.client.put("{path}/waist", `{"millimeters":1}`).status() == 403
+
+    // Her retry only tells her that she had sent it before.
+    retried = retrying.put("{path}/waist", `{"millimeters":1}`)
+    expect retried.status() == 409 and retried.text_at("code") == "already_done"
     expect fin.client.get(path).int_at("items.0.millimeters") == 713
   })
 }

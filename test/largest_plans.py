@@ -2,7 +2,7 @@
 """Edits and reports on plans that have as many assignments as are allowed, with the longest names."""
 import time
 
-from server import assignment, running
+from server import assignment, freeze_statistics, running
 
 MOST_ASSIGNMENTS = 50_000
 PER_REQUEST = 12_500
@@ -59,5 +59,6 @@ def try_plan(dee, actor_count, costume_size, stride):
 with running() as admin:
     designer = admin.hire("designer")
     try_plan(designer, actor_count=250, costume_size=1, stride=0)  # The most changes.
+    freeze_statistics()
     try_plan(designer, actor_count=50, costume_size=100, stride=1)  # Many handovers at once.
     try_plan(designer, actor_count=2, costume_size=100, stride=0)  # The longest report.

@@ -46,6 +46,17 @@ def assignment(scene, actor, garment):
     return {"scene_id": scene, "actor_id": actor, "garment_id": garment}
 
 
+def freeze_statistics():
+    """Has Postgres study the tables as they are, and plan its statements by that from now on.
+
+    Left to itself, it only looks again once a tenth of a table has changed. So after a few seasons
+    it knows nothing of a new production, and expects it to have one row in each table.
+    """
+    for table in ["actor", "scene", "garment", "assignment"]:
+        statements = f"alter table {table} set (autovacuum_enabled = off); analyze {table}"
+        subprocess.run(["psql", os.environ["DATABASE_URL"], "-qc", statements], check=True)
+
+
 @contextlib.contextmanager
 def running(copy=0):
     """Runs a copy of the server, and yields its administrator."""

@@ -1,16 +1,21 @@
 #!/usr/bin/env python3
-"""Edits and reports on plans that have as many assignments as are allowed, with the longest names."""
+"""Edits and reports on plans that have as many assignments as are allowed, with the longest names.
+
+Each plan is new to Postgres's statistics, as it is while designers are entering it.
+"""
 import time
 
 from server import assignment, freeze_statistics, running
 
 MOST_ASSIGNMENTS = 50_000
 PER_REQUEST = 12_500
+MOST_SECONDS = 12  # A call takes 2 s at most. Work that grows as the square of a plan takes over 20.
 NAME = "\N{PERFORMING ARTS}" * 200
 
 
 def try_plan(dee, actor_count, costume_size, stride):
     """In each scene, a garment moves along by `stride` times its place in the costume, plus one."""
+    freeze_statistics()
     scene_count = MOST_ASSIGNMENTS // (actor_count * costume_size)
     show = f"/productions/{dee.add('/productions', name=NAME)}"
     actors = [dee.add("/actors", name=NAME) for _ in range(actor_count)]
@@ -32,7 +37,9 @@ def try_plan(dee, actor_count, costume_size, stride):
     def timed(label, status, method, path, body=None):
         began = time.monotonic()
         answer = dee.expect(status, method, f"{show}/{path}", body)
-        print(f"{actor_count} actors in {costume_size}: {label} took {time.monotonic() - began:.2f} s")
+        seconds = time.monotonic() - began
+        print(f"{actor_count} actors in {costume_size}: {label} took {seconds:.2f} s")
+        assert seconds < MOST_SECONDS, label
         return answer
 
     for at in range(0, len(plan), PER_REQUEST):
@@ -52,13 +59,18 @@ def try_plan(dee, actor_count, costume_size, stride):
     last_page = timed("its last page", 200, "GET", f"quick-changes?after={total - 1}")
     assert len(last_page["items"]) == 1 and "next" not in last_page
 
+    for listed in ["scenes", "garments", "assignments", f"assignments?actor_id={actors[-1]}"]:
+        timed(f"listing {listed}", 200, "GET", listed)
+
+    timed("retiming a garment", 204, "PATCH", f"garments/{garments[0]}", {"put_on_seconds": 2})
     timed("removing", 204, "PATCH", "assignments", {"remove": plan[-PER_REQUEST:]})
     timed("cutting a scene", 204, "DELETE", f"scenes/{scenes[0]}")
+    timed("cutting a garment", 204, "DELETE", f"garments/{garments[0]}")
 
 
 with running() as admin:
     designer = admin.hire("designer")
     try_plan(designer, actor_count=250, costume_size=1, stride=0)  # The most changes.
-    freeze_statistics()
     try_plan(designer, actor_count=50, costume_size=100, stride=1)  # Many handovers at once.
     try_plan(designer, actor_count=2, costume_size=100, stride=0)  # The longest report.
+    try_plan(designer, actor_count=2, costume_size=25, stride=0)  # Very many scenes.

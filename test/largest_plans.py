@@ -9,7 +9,7 @@ from server import assignment, freeze_statistics, running
 
 MOST_ASSIGNMENTS = 50_000
 PER_REQUEST = 12_500
-MOST_SECONDS = 12  # A call takes 2 s at most. Work that grows as the square of a plan takes over 20.
+MOST_SECONDS = 12  # A call takes about 2 s at most. One that compares all pairs of rows takes 20.
 NAME = "\N{PERFORMING ARTS}" * 200
 
 

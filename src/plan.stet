@@ -55,6 +55,11 @@ data Worn is Row {
 pub fn load(edit tx: Tx, view: View) -> List<Appearance> {
   claim if succeeds { last Tx.all<Worn> returned worn and has_just(result, worn) }
 
+  // A garment that was listed twice would be given twice its time.
+  claim if succeeds {
+    last Tx.all<Worn> returned worn and count_assignments(result) == worn.size
+  }
+
   worn = tx.all<Worn>("""
     select actor_id, scene_id, starts, ends, garment_id, take_off_seconds, put_on_seconds
     from {access.assignments(view)} join {access.garments(view)} on garment.id = garment_id
@@ -94,8 +99,16 @@ spec fn has_just(plan: [Appearance], worn: [Worn]) -> Bool {
   loses_none and adds_none and keeps_times
 }
 
+spec fn count_assignments(plan: [Appearance]) -> Int {
+  plan.sum(appearance => appearance.garments.size)
+}
+
 fn appearances_of(worn: [Worn]) -> List<Appearance> {
   claim has_just(result, worn)
+  claim count_assignments(result) == worn.size by {
+    runs_add_up(worn)
+    same_sizes(result, worn.chunks_by(row => (row.scene_id, row.actor_id)))
+  }
 
   worn.chunks_by(row => (row.scene_id, row.actor_id)).map(costume => {
     Worn { actor_id, scene_id, starts, ends, .. } = costume[0]
@@ -107,9 +120,25 @@ fn appearances_of(worn: [Worn]) -> List<Appearance> {
   })
 }
 
+proof fn runs_add_up(worn: [Worn]) {
+  claim worn.chunks_by(row => (row.scene_id, row.actor_id)).sum(run => run.size) == worn.size
+  decreases worn.size
+
+  first = worn.chunks_by(row => (row.scene_id, row.actor_id)).first() else return
+  runs_add_up(worn[first.size..])
+}
+
+proof fn same_sizes(plan: [Appearance], costumes: [[Worn]]) {
+  require plan.size == costumes.size
+  require every i in 0..plan.size { plan[i].garments.size == costumes[i].size }
+  claim count_assignments(plan) == costumes.sum(run => run.size)
+  decreases plan.size
+
+  if plan.size > 0 { same_sizes(plan[..plan.size - 1], costumes[..plan.size - 1]) }
+}
+
 spec fn is_within_limits(plan: [Appearance]) -> Bool {
-  plan.sum(appearance => appearance.garments.size) <= 50_000
-    and every appearance in plan { appearance.garments.size <= 100 }
+  count_assignments(plan) <= 50_000 and every appearance in plan { appearance.garments.size <= 100 }
 }
 
 fn check_size(appearances: [Appearance]) {

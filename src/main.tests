@@ -80,6 +80,7 @@ fn set_up_department(_name: Str) -> Customer {
       ([sue, fitter, admin()], "select * from scene"),
       ([sue, fitter, admin()], "select * from garment"),
       ([sue, fitter, admin()], "select * from assignment"),
+      ([fitter, admin()], "select * from actor"),
       ([dee, fitter, admin()], "select * from actor_fitter"),
       ([dee, sue, fitter], "select id, name, role, token_hash::text from account"),
       ([dee, sue, admin()], "select * from measurement"),

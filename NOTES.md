@@ -6,6 +6,11 @@
 - **Who is "the responsible fitter" of an actor who has several?** The first in the supervisor's list.
 - **Which scenes are "nearby"?** Those whose change has at most five minutes to spare, unless the query gives another limit. Going by the gap alone would hide a nine-minute change in a ten-minute gap.
 - **How long does a change of several garments take?** The sum of their times, since an actor handles one garment at a time. A fitter's help doesn't shorten it.
+- **Should handovers be allowed whenever some order of them would work?** They're timed cautiously instead. If Ann gives Bo a coat that takes 30 s to pass, and gives Cy a hat for the same moment, the coat is taken to wait for the hat. So a 30 s gap is refused though it could be done, and even giving Bo a second more can be refused, if his scene then starts with Cy's. Searching for the best order would accept more, but the report would then have to tell the actors that order.
+- **Can an actor be on stage with no garment from the register?** The service can't tell, and counts such a scene as time to change. For now, assign them a garment that takes no time.
+- **Does revoking a token have to stop a request that's under way?** It doesn't. One whose body is held back can still read or write a second or two later, and a write that's waiting for a lock is still saved. Taking a fitter off an actor has no such gap. Closing it would have every request check its token again, under a lock.
+- **Should a fitter whose token is revoked still be named as responsible?** They stay an actor's fitter, in the report too, until a supervisor changes the list. Otherwise a lost token would change who's responsible.
+- **Does the time that a reply takes have to be private?** Cutting a garment takes about a millisecond longer for each 50 notes about it, so a designer might guess that it has many. That shows no measurement, and no note's actor or words.
 
 ## Rules that must always hold
 1. A garment is never on two people at once, even if two designers save at the same moment.
@@ -15,6 +20,7 @@
 5. Only an actor's current fitters see that actor's measurements and fitting notes, or can tell how many there are, from any reply.
 6. Only designers change a production, and only a supervisor assigns fitters.
 7. The quick-change report, over all its pages, has each quick change once, and gives the right time to spare for each.
+8. A retry under the same `Idempotency-Key` never undoes what was saved after the first try, unless it asks for a new token.
 
 ## Other rules
 - A garment that an actor wears in two scenes running stays on and takes no time, unless someone else wears it in between.
@@ -25,4 +31,3 @@
 - Fitting notes are as private as measurements, since they often quote one. Any of the actor's current fitters may delete a note, and a note stays when its garment is cut.
 - Each actor's notes are numbered from 1, so an id says nothing of another actor's. A deleted note's id isn't used again. Notes from when all actors shared one numbering keep their ids, and their actor's go on from there.
 - Once a supervisor has been told that a fitter is off an actor, no write of that fitter's is saved. A read that had already begun may still be answered, with what was there when it began.
-- A fitter whose token is revoked stays an actor's fitter until a supervisor changes the list.

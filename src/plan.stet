@@ -105,12 +105,10 @@ spec fn count_assignments(plan: [Appearance]) -> Int {
 
 fn appearances_of(worn: [Worn]) -> List<Appearance> {
   claim has_just(result, worn)
-  claim count_assignments(result) == worn.size by {
-    runs_add_up(worn)
-    same_sizes(result, worn.chunks_by(row => (row.scene_id, row.actor_id)))
-  }
+  claim count_assignments(result) == worn.size
 
-  worn.chunks_by(row => (row.scene_id, row.actor_id)).map(costume => {
+  costumes = worn.chunks_by(row => (row.scene_id, row.actor_id))
+  plan = costumes.map(costume => {
     Worn { actor_id, scene_id, starts, ends, .. } = costume[0]
     garments = costume.map(row => {
       Garment { id: row.garment_id, take_off: row.take_off_seconds, put_on: row.put_on_seconds }
@@ -118,6 +116,24 @@ fn appearances_of(worn: [Worn]) -> List<Appearance> {
 
     Appearance { actor_id, scene_id, starts, ends, garments }
   })
+
+  // Each row is in a costume, and each costume's rows are in its appearance.
+  prove every row in worn {
+    any costume in costumes { costume.has(row) }
+  }
+
+  prove every i, costume in costumes {
+    every row in costume {
+      any garment in plan[i].garments { wears(plan[i], garment, row) }
+    }
+  }
+
+  prove count_assignments(plan) == worn.size by {
+    runs_add_up(worn)
+    same_sizes(plan, costumes)
+  }
+
+  plan
 }
 
 proof fn runs_add_up(worn: [Worn]) {

@@ -128,20 +128,9 @@ fn appearances_of(worn: [Worn]) -> List<Appearance> {
     }
   }
 
-  prove count_assignments(plan) == worn.size by {
-    runs_add_up(worn)
-    same_sizes(plan, costumes)
-  }
+  prove count_assignments(plan) == worn.size by { same_sizes(plan, costumes) }
 
   plan
-}
-
-proof fn runs_add_up(worn: [Worn]) {
-  claim worn.chunks_by(row => (row.scene_id, row.actor_id)).sum(run => run.size) == worn.size
-  decreases worn.size
-
-  first = worn.chunks_by(row => (row.scene_id, row.actor_id)).first() else return
-  runs_add_up(worn[first.size..])
 }
 
 proof fn same_sizes(plan: [Appearance], costumes: [[Worn]]) {

@@ -1,9 +1,10 @@
 import keys
 import tasks
-import server/scenarios { Call, Reply }
+import server/scenarios { Call }
 import server/test_db
 import ./harness {
-  Fitting, assign_fitters, fake_keys, hire, new_fitting, new_show, run_server, with_server,
+  Fitting, assign_fitters, fake_keys, hire, new_fitting, new_show, run_server, send_behind,
+  with_server,
 }
 
 with scenarios
@@ -84,31 +85,6 @@ const private_writes: List<(Str, Str, Str, Int)> = [
 
 fn take_fay_off(sue: scenarios.TestClient) -> Call {
   sue.new_request("PUT", "/actors/1/fitters", `{"fitter_ids":[]}`)
-}
-
-data Answer { reply: Reply, was_held_up: Bool }
-
-// Runs the statements in a transaction, which keeps its locks while two requests are sent in order.
-fn send_behind(statements: [sql.Statement], first: Call, second: Call) -> (Answer, Answer) {
-  released_at = Clock.monotonic() + 1s
-  (_, to_first, to_second) = tasks.all(
-    () => with db.Pool = db.new_pool(), db.Db = test_db.of_scene() {
-      db.transaction_no_retry(tx => {
-        for statement in statements { tx.execute(statement) }
-        _ = tasks.sleep(1s)
-      })
-    },
-    () => send_after(200ms, first, released_at),
-    () => send_after(400ms, second, released_at),
-  )
-
-  (to_first, to_second)
-}
-
-fn send_after(delay: Duration, call: Call, released_at: MonotonicTime) -> Answer {
-  _ = tasks.sleep(delay)
-  reply = call.send()
-  Answer { reply, was_held_up: Clock.monotonic() >= released_at }
 }
 
 test "a write that was let in is refused if the supervisor's change is saved first"

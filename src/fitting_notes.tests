@@ -4,7 +4,10 @@ import server/db { Schema }
 import server/scenarios
 import server/test_db
 import ./database
-import ./harness { Fitting, admin, assign_fitters, fake_keys, hire, new_fitting, with_server }
+import ./harness {
+  Fitting, admin, assign_fitters, fake_keys, hire, new_fitting, run_server, send_behind,
+  with_server,
+}
 import ./main
 
 with scenarios
@@ -25,6 +28,25 @@ test "a note may be about a garment, and outlasts it" {
 
     expect fay.client.delete("{path}/{id}").status() == 204
     expect fay.client.get(path).int_at("items.size") == 0
+  })
+}
+
+test "a note is kept if its garment is cut while it's being saved"
+    with Keys, keys.KeyChecks = fake_keys() {
+  run_server(() => {
+    Fitting { show, ann, fay, .. } = new_fitting()
+    (path, coat) = ("/actors/{ann}/notes", show.add_garment("Coat", 10, 20))
+    _ = tasks.map_index(8, _ => fay.client.get("/actors"))  // This opens more connections.
+    (note, cut) = send_behind(
+      ["lock table note_counter in share mode"],
+      fay.client.new_request("POST", path, `{"garment_id":1,"text":"Hem"}`),
+      show.designer.new_request("DELETE", show.path("garments/{coat}"), ""),
+    )
+
+    expect note.reply.status() == 201 and cut.reply.status() == 204
+    listed = fay.client.get(path)
+    expect listed.text_at("items.0.text") == "Hem"
+      and listed.json_at("items.0.garment_id") == "null"
   })
 }
 

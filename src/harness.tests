@@ -1,8 +1,10 @@
 // Helpers for the tests that run the real server, beside an empty database.
 import json { Json }
 import keys { FakeKeys }
+import sql
+import tasks
 import server/db { Schema }
-import server/scenarios { Reply, TestClient, as_user }
+import server/scenarios { Call, Reply, TestClient, as_user }
 import server/test_db
 import ./database
 import ./main
@@ -103,4 +105,29 @@ pub fn new_fitting() -> Fitting {
   expect assign_fitters(sue, ann, [fay.id]).status() == 204
   expect assign_fitters(sue, bo, [fin.id]).status() == 204
   Fitting { show, sue, ann, bo, fay, fin }
+}
+
+pub data Answer { reply: Reply, was_held_up: Bool }
+
+// Runs the statements in a transaction, which keeps its locks while two requests are sent in order.
+pub fn send_behind(statements: [sql.Statement], first: Call, second: Call) -> (Answer, Answer) {
+  released_at = Clock.monotonic() + 1s
+  (_, to_first, to_second) = tasks.all(
+    () => with db.Pool = db.new_pool(), db.Db = test_db.of_scene() {
+      db.transaction_no_retry(tx => {
+        for statement in statements { tx.execute(statement) }
+        _ = tasks.sleep(1s)
+      })
+    },
+    () => send_after(200ms, first, released_at),
+    () => send_after(400ms, second, released_at),
+  )
+
+  (to_first, to_second)
+}
+
+fn send_after(delay: Duration, call: Call, released_at: MonotonicTime) -> Answer {
+  _ = tasks.sleep(delay)
+  reply = call.send()
+  Answer { reply, was_held_up: Clock.monotonic() >= released_at }
 }

@@ -1,5 +1,10 @@
+import keys
+import sql
+import tasks
 import server/scenarios
-import ./harness { hire, new_show, with_server }
+import ./harness {
+  Fitting, fake_keys, hire, new_fitting, new_show, run_server, send_behind, with_server,
+}
 
 with scenarios
 
@@ -32,5 +37,50 @@ test "a garment is only edited by a designer, through its own production" {
     fay = hire("Fay", "fitter").client
     expect fay.patch(show.path("garments/{coat}"), `{"name":"Cape"}`).status() == 403
     expect fay.get(show.path("garments")).text_at("items.0.name") == "Coat"
+  })
+}
+
+// Each write that names a garment, with its status while the garment exists.
+const writes_about_a_garment: List<(Str, Str, Str, Int)> = [
+  ("POST", "/actors/1/notes", `{"garment_id":1,"text":"Hem"}`, 201),
+  ("PATCH", "/productions/1/garments/1", `{"name":"Cape"}`, 204),
+  (
+    "PATCH",
+    "/productions/1/assignments",
+    `{"add":[{"scene_id":1,"actor_id":1,"garment_id":1}]}`,
+    204,
+  ),
+]
+
+test "a write that races with its garment's cut is either done first or gets 404"
+    with Keys, keys.KeyChecks = fake_keys() {
+  (method, path, body, status) = each(writes_about_a_garment)
+  (is_cut_sent_first, is_cut_held_up) = (each(false, true), each(false, true))
+  run_server(() => {
+    Fitting { show, fay, .. } = new_fitting()
+    _ = show.add_scene("Ball", 0, 300)
+    coat = show.add_garment("Coat", 10, 20)
+    _ = tasks.map_index(8, _ => show.get("garments"))  // This opens more connections.
+    writer = if path.starts_with("/actors") { fay.client } else { show.designer }
+    write = writer.new_request(method, path, body)
+    cut = show.designer.new_request("DELETE", show.path("garments/{coat}"), "")
+
+    // The first stops the cut once it has deleted the garment. The second lets it overtake a note.
+    lock: sql.Statement = if is_cut_held_up {
+      "lock table assignment, fitting_note in share mode"
+    } else {
+      "lock table note_counter in share mode"
+    }
+
+    (first, second) = if is_cut_sent_first {
+      send_behind([lock], cut, write)
+    } else {
+      send_behind([lock], write, cut)
+    }
+
+    (to_cut, to_write) = if is_cut_sent_first { (first, second) } else { (second, first) }
+    expect to_cut.reply.status() == 204
+    expect to_write.reply.status() == if is_cut_sent_first { 404 } else { status }
+    expect show.get("garments").int_at("items.size") == 0 and show.assignments().is_empty()
   })
 }

@@ -310,7 +310,11 @@ Garments is tables.Shared {
   fixed = ["production_id"]
 }
 
-pub fn all_garments(_: Member) -> sql.Rows<Garments> { Garments.rows().read_only() }
+// Fails with 404 unless the garment exists, and keeps it from being cut until the transaction ends.
+pub fn keep_garment(edit tx: Tx, _: Member, id: Int) {
+  _ = tx.one<Int>("select id from {Garments.rows()} where id = {id} for key share")
+    else fail error.not_found("garment {id} wasn't found")
+}
 
 pub fn garments(view: View) -> sql.Rows<Garments> {
   Garments.rows().where("production_id = {view.production_id}").read_only()

@@ -1,6 +1,5 @@
 // What fitters write about adjusting an actor's clothes. A note such as "take the waist in to 71
 // cm" gives a measurement away, so notes are just as private.
-import error
 import format
 import json { Json }
 import sql { Row }
@@ -34,10 +33,7 @@ data NewNote is Json { garment_id: Int? = none, text: Words }
 
 fn add_note(fitter: AssignedFitter, edit tx: Tx, new: NewNote) -> Created<Added> {
   notes = access.fitting_notes_to_edit(edit tx, fitter)
-  if new.garment_id is some(id) {
-    _ = tx.one<Int>("select id from {access.all_garments(fitter.member)} where id = {id}")
-      else fail error.not_found("garment {id} wasn't found")
-  }
+  if new.garment_id is some(id) { access.keep_garment(edit tx, fitter.member, id) }
 
   id = access.next_note_id(edit tx, fitter)
   tx.execute("""

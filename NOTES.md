@@ -9,6 +9,7 @@
 - **Should handovers be allowed whenever some order of them would work?** They're timed cautiously instead. If Ann gives Bo a coat that takes 30 s to pass, and gives Cy a hat for the same moment, the coat is taken to wait for the hat. So a 30 s gap is refused though it could be done, and even giving Bo a second more can be refused, if his scene then starts with Cy's. Searching for the best order would accept more, but the report would then have to tell the actors that order.
 - **Can an actor be on stage with no garment from the register?** The service can't tell, and counts such a scene as time to change. For now, assign them a garment that takes no time.
 - **Does revoking a token have to stop a request that's under way?** It doesn't. One whose body is held back can still read or write a second or two later, and a write that's waiting for a lock is still saved. Taking a fitter off an actor has no such gap. Closing it would have every request check its token again, under a lock.
+- **Should a retried request for a new token make another?** It does, since the first isn't stored and may have been lost. So a retry that arrives late ends a token that was issued since, or gives one to an account that was revoked since. Refusing it would leave the administrator to ask again under a new key.
 - **Should a fitter whose token is revoked still be named as responsible?** They stay an actor's fitter, in the report too, until a supervisor changes the list. Otherwise a lost token would change who's responsible.
 - **Does the time that a reply takes have to be private?** Cutting a garment takes about a millisecond longer for each 50 notes about it, so a designer might guess that it has many. That shows no measurement, and no note's actor or words.
 

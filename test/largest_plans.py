@@ -1,8 +1,10 @@
 #!/usr/bin/env python3
 """Edits and reports on plans that have as many assignments as are allowed, with the longest names.
 
-Each plan is new to Postgres's statistics, as it is while designers are entering it.
+Each plan is new to Postgres's statistics, as it is while designers are entering it. The gate tries two,
+and slow/all_largest_plans.sh tries all four.
 """
+import sys
 import time
 
 from server import assignment, freeze_statistics, running
@@ -72,5 +74,6 @@ with running() as admin:
     designer = admin.hire("designer")
     try_plan(designer, actor_count=250, costume_size=1, stride=0)  # The most changes.
     try_plan(designer, actor_count=50, costume_size=100, stride=1)  # Many handovers at once.
-    try_plan(designer, actor_count=2, costume_size=100, stride=0)  # The longest report.
-    try_plan(designer, actor_count=2, costume_size=25, stride=0)  # Very many scenes.
+    if "--all" in sys.argv:
+        try_plan(designer, actor_count=2, costume_size=100, stride=0)  # The longest report.
+        try_plan(designer, actor_count=2, costume_size=25, stride=0)  # Very many scenes.

@@ -1,34 +1,43 @@
 # Notes
 
 ## Open questions about the spec
+None. The earlier ones are at the end, as the owner decided them.
+
+## Rules that must always hold
+Every rule about time goes by the actors' own entrances and exits.
+
+1. A garment is never on two people at once, even if two designers save at the same moment.
+2. An actor always has the time to take off one scene's garments and put on the next one's, between their exit and their next entrance.
+3. A garment that passes between actors always has the time to come off one and go on the other.
+4. A refused edit changes nothing, cues included.
+5. Only an actor's current fitters see that actor's measurements and fitting notes, or can tell how many there are, from any reply.
+6. Only designers change a production, and only a supervisor assigns fitters.
+7. The quick-change report, over all its pages, has each quick change once, and gives the right time to spare for each.
+8. A retry under the same `Idempotency-Key` never undoes what was saved after the first try, unless it asks for a new token.
+9. An actor's entrance and exit lie within their scene, with the entrance first, whatever is edited afterward.
+
+## Other rules
+- A garment that an actor wears in two scenes running stays on and takes no time, unless someone else wears it in between.
+- Scenes may overlap, as on a split stage, and an actor or a garment may be in two that do, or a garment may pass between actors within one, if the actors' own times allow it. An entrance may be at the same second as the exit before it.
+- Garments that pass from one actor to another all come off before any goes on. An actor with several handovers takes off first what's needed soonest, and puts on last what comes free latest, and the wait counts against the handover that's held up. Handovers that are due together each allow for the other.
+- An actor is in a scene if they have a garment or a cue in it. If they have only a cue, all that they wore before comes off before they enter, and all that they wear next goes on after they exit, even if it's the same garment.
+- An actor's appearances, and a garment's, follow each other in order of entrance, whichever scene starts first.
+- Removing an assignment, cutting a scene or a garment, and changing a garment's times are checked like any other edit, and so is clearing a cue. An actor whose last garment in a scene is taken away is still on stage if they have a cue there.
+- An edit with several faults gets `too_large` first, then `no_time_on_stage`, and then the other refusals about time.
+- A cue whose numbers are both 0 is kept and listed, and counts toward the limit.
+- Fitting notes are as private as measurements, since they often quote one. Any of the actor's current fitters may delete a note, and a note stays when its garment is cut.
+- Each actor's notes are numbered from 1, so an id says nothing of another actor's. A deleted note's id isn't used again. Notes from when all actors shared one numbering keep their ids, and their actor's go on from there.
+- Once a supervisor has been told that a fitter is off an actor, no write of that fitter's is saved. A read that had already begun may still be answered, with what was there when it began.
+
+### Decided by the owner
 - **Who hands out tokens?** Whoever issues a fitter's token can sign in as that fitter, so a supervisor who did would be able to read measurements. Accounts therefore belong to an administrator, who holds `ADMIN_TOKEN` and can do nothing else. The administrator has to be trusted, as whoever runs the database does.
 - **Is a garment shared between productions?** Scene times are seconds from the top of the show, since a production plays many nights. So a garment belongs to one production, and nothing notices one coat that's registered in two productions which play on the same night.
 - **Who is "the responsible fitter" of an actor who has several?** The first in the supervisor's list.
 - **Which scenes are "nearby"?** Those whose change has at most five minutes to spare, unless the query gives another limit. Going by the gap alone would hide a nine-minute change in a ten-minute gap.
 - **How long does a change of several garments take?** The sum of their times, since an actor handles one garment at a time. A fitter's help doesn't shorten it.
-- **Should handovers be allowed whenever some order of them would work?** They're timed cautiously instead. If Ann gives Bo a coat that takes 30 s to pass, and gives Cy a hat for the same moment, the coat is taken to wait for the hat. So a 30 s gap is refused though it could be done, and even giving Bo a second more can be refused, if his scene then starts with Cy's. Searching for the best order would accept more, but the report would then have to tell the actors that order.
-- **Can an actor be on stage with no garment from the register?** The service can't tell, and counts such a scene as time to change. For now, assign them a garment that takes no time.
+- **Should handovers be allowed whenever some order of them would work?** They're timed cautiously instead. If Ann gives Bo a coat that takes 30 s to pass, and gives Cy a hat for the same moment, the coat is taken to wait for the hat. So a 30 s gap is refused though it could be done, and even giving Bo a second more can be refused, if he then enters when Cy does. Searching for the best order would accept more, but the report would then have to tell the actors that order.
+- **Can an actor be on stage with no garment from the register?** Yes, if they have a cue in that scene. With neither a cue nor a garment they aren't in it, and it counts as time to change.
 - **Does revoking a token have to stop a request that's under way?** It doesn't. One whose body is held back can still read or write a second or two later, and a write that's waiting for a lock is still saved. Taking a fitter off an actor has no such gap. Closing it would have every request check its token again, under a lock.
 - **Should a retried request for a new token make another?** It does, since the first isn't stored and may have been lost. So a retry that arrives late ends a token that was issued since, or gives one to an account that was revoked since. Refusing it would leave the administrator to ask again under a new key.
 - **Should a fitter whose token is revoked still be named as responsible?** They stay an actor's fitter, in the report too, until a supervisor changes the list. Otherwise a lost token would change who's responsible.
 - **Does the time that a reply takes have to be private?** Cutting a garment takes about a millisecond longer for each 50 notes about it, so a designer might guess that it has many. That shows no measurement, and no note's actor or words.
-
-## Rules that must always hold
-1. A garment is never on two people at once, even if two designers save at the same moment.
-2. An actor always has the time to take off one scene's garments and put on the next one's.
-3. A garment that passes between actors always has the time to come off one and go on the other.
-4. A refused edit changes nothing.
-5. Only an actor's current fitters see that actor's measurements and fitting notes, or can tell how many there are, from any reply.
-6. Only designers change a production, and only a supervisor assigns fitters.
-7. The quick-change report, over all its pages, has each quick change once, and gives the right time to spare for each.
-8. A retry under the same `Idempotency-Key` never undoes what was saved after the first try, unless it asks for a new token.
-
-## Other rules
-- A garment that an actor wears in two scenes running stays on and takes no time, unless someone else wears it in between.
-- Scenes may overlap, as on a split stage, but no actor or garment can be in two that do. One may start at the second when another ends.
-- Garments that pass from one actor to another all come off before any goes on. An actor with several handovers takes off first what's needed soonest, and puts on last what comes free latest, and the wait counts against the handover that's held up. Handovers that are due together each allow for the other.
-- An actor counts as being in a scene only if they're assigned a garment in it.
-- Removing an assignment, cutting a scene or a garment, and changing a garment's times are checked like any other edit.
-- Fitting notes are as private as measurements, since they often quote one. Any of the actor's current fitters may delete a note, and a note stays when its garment is cut.
-- Each actor's notes are numbered from 1, so an id says nothing of another actor's. A deleted note's id isn't used again. Notes from when all actors shared one numbering keep their ids, and their actor's go on from there.
-- Once a supervisor has been told that a fitter is off an actor, no write of that fitter's is saved. A read that had already begun may still be answered, with what was there when it began.

@@ -75,7 +75,7 @@ spec fn wears(appearance: Appearance, garment: Garment, row: Worn) -> Bool {
 }
 
 spec fn has_times_of(appearance: Appearance, row: Worn) -> Bool {
-  (appearance.scene_id, appearance.starts, appearance.ends) == (row.scene_id, row.starts, row.ends)
+  (appearance.scene_id, appearance.enters, appearance.exits) == (row.scene_id, row.starts, row.ends)
 }
 
 // No assignment is lost or made up, and each appearance has its scene's times.
@@ -114,7 +114,7 @@ fn appearances_of(worn: [Worn]) -> List<Appearance> {
       Garment { id: row.garment_id, take_off: row.take_off_seconds, put_on: row.put_on_seconds }
     })
 
-    Appearance { actor_id, scene_id, starts, ends, garments }
+    Appearance { actor_id, scene_id, enters: starts, exits: ends, garments }
   })
 
   // Each row is in a costume, and each costume's rows are in its appearance.

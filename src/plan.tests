@@ -110,7 +110,7 @@ test "lending a garment is refused if it leaves the lender no time for the rest 
 
 fn costume_of(size: Size) -> Appearance {
   garments = List.filled_by(size, id => Garment { id, take_off: 0, put_on: 0 })
-  Appearance { actor_id: 1, scene_id: 1, starts: 0, ends: 1, garments }
+  Appearance { actor_id: 1, scene_id: 1, enters: 0, exits: 1, garments }
 }
 
 test "a plan may reach its limits but not pass them" {
@@ -209,11 +209,17 @@ fn Model.appearances(self) -> List<Appearance> {
       }
 
       if garments.is_empty() { continue }
-      found.push(Appearance { actor_id, scene_id: scene + 1, starts, ends: starts + 2, garments })
+      found.push(Appearance {
+        actor_id,
+        scene_id: scene + 1,
+        enters: starts,
+        exits: starts + 2,
+        garments,
+      })
     }
   }
 
-  found.sorted_by(one => one.starts)
+  found.sorted_by(one => one.enters)
 }
 
 fn take_action(show: Show, edit model: Model, action: Action) -> scenarios.Reply {

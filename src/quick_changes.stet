@@ -45,14 +45,16 @@ data Wanted is http.Query { max_spare_seconds: Seconds = 300, after: Bookmark = 
 data Named is Row { id: Int, name: Text }
 data Scene is Row { id: Int, name: Text, starts: Seconds, ends: Seconds }
 
-// One end of a change. The fitter is the actor's responsible one, if they have any.
-data End { scene: Scene, actor: Named, fitter: Named? }
-End is Json { writes_null = true }
+// The two ends of a change. The fitter is the actor's responsible one, if they have any.
+data Exit { scene: Scene, actor: Named, fitter: Named?, exits: Seconds }
+data Entrance { scene: Scene, actor: Named, fitter: Named?, enters: Seconds }
+Exit is Json { writes_null = true }
+Entrance is Json { writes_null = true }
 
 data QuickChange {
   kind: Kind,
-  from: End,
-  to: End,
+  from: Exit,
+  to: Entrance,
   take_off: List<Named>,
   put_on: List<Named>,
   available_seconds: Int,
@@ -98,6 +100,7 @@ spec fn shows(appearances: [Appearance], change: Change, item: QuickChange) -> B
   item.kind == change.kind
     and (item.from.scene.id, item.from.actor.id) == (from.scene_id, from.actor_id)
     and (item.to.scene.id, item.to.actor.id) == (to.scene_id, to.actor_id)
+    and (item.from.exits, item.to.enters) == (from.exits, to.enters)
     and item.take_off.map(garment => garment.id) == change.take_off.map(garment => garment.id)
     and item.put_on.map(garment => garment.id) == change.put_on.map(garment => garment.id)
     and item.available_seconds == change.available
@@ -110,7 +113,7 @@ fn find_quick(appearances: [Appearance], max_spare: Seconds) -> List<Change> {
 
   timing.changes(appearances)
     .filter(change => is_quick(change, max_spare))
-    .sorted_by(change => appearances[change.from].ends)
+    .sorted_by(change => appearances[change.from].exits)
 }
 
 fn Names.report(
@@ -226,8 +229,8 @@ fn Names.describe(self, change: Change, appearances: [Appearance]) -> QuickChang
 
   QuickChange {
     kind: change.kind,
-    from: @end(appearances[change.from]),
-    to: @end(appearances[change.to]),
+    from: @exit(appearances[change.from]),
+    to: @entrance(appearances[change.to]),
     take_off: change.take_off.map(garment => @garment(garment)),
     put_on: change.put_on.map(garment => @garment(garment)),
     available_seconds: change.available,
@@ -236,12 +239,27 @@ fn Names.describe(self, change: Change, appearances: [Appearance]) -> QuickChang
   }
 }
 
-fn Names.end(self, appearance: Appearance) -> End {
-  End {
-    scene: @scenes.get(appearance.scene_id) else panic("an assignment's scene exists"),
-    actor: @actors.get(appearance.actor_id) else panic("an assignment's actor exists"),
-    fitter: @fitters.get(appearance.actor_id),
+fn Names.exit(self, appearance: Appearance) -> Exit {
+  Appearance { scene_id, actor_id, exits, .. } = appearance
+  Exit { scene: @scene(scene_id), actor: @actor(actor_id), fitter: @fitters.get(actor_id), exits }
+}
+
+fn Names.entrance(self, appearance: Appearance) -> Entrance {
+  Appearance { scene_id, actor_id, enters, .. } = appearance
+  Entrance {
+    scene: @scene(scene_id),
+    actor: @actor(actor_id),
+    fitter: @fitters.get(actor_id),
+    enters,
   }
+}
+
+fn Names.scene(self, id: Int) -> Scene {
+  @scenes.get(id) else panic("an appearance's scene exists")
+}
+
+fn Names.actor(self, id: Int) -> Named {
+  @actors.get(id) else panic("an appearance's actor exists")
 }
 
 fn Names.garment(self, garment: Garment) -> Named {

@@ -12,14 +12,16 @@ test "the report gives a change's garments, time to spare and responsible fitter
     worn = [(ball, ann, gown), (ball, ann, wig), (duel, ann, coat), (duel, ann, wig)]
     expect show.assign(worn).status() == 204
 
-    who = `"actor":{"id":1,"name":"Ann"},"fitter":{"id":3,"name":"Fay"}}`
+    who = `"actor":{"id":1,"name":"Ann"},"fitter":{"id":3,"name":"Fay"}`
     expect show.get("quick-changes").body
       == [
         `{"items":[{"kind":"costume_change"`,
         `"from":{"scene":{"id":1,"name":"Ball","starts":0,"ends":300}`,
         who,
+        `"exits":300}`,
         `"to":{"scene":{"id":2,"name":"Duel","starts":400,"ends":600}`,
         who,
+        `"enters":400}`,
         `"take_off":[{"id":1,"name":"Gown"}],"put_on":[{"id":2,"name":"Coat"}]`,
         `"available_seconds":100,"needed_seconds":80,"spare_seconds":20}]}`,
       ].join(",")
@@ -93,8 +95,8 @@ fn swapping_hats() -> List<Appearance> {
     Appearance {
       actor_id,
       scene_id,
-      starts: 10 * scene_id,
-      ends: 10 * scene_id + 5,
+      enters: 10 * scene_id,
+      exits: 10 * scene_id + 5,
       garments: [hat],
     }
   })
@@ -128,7 +130,7 @@ test "a bookmark is refused just if an edit has altered the changes before it" {
   check_bookmark(without_last_scene, find_quick(without_last_scene, 300), after)
 
   var slower = copy show
-  slower[0].ends += 1
+  slower[0].exits += 1
   edited = each(copy show[2..], slower, [])
   expect check_bookmark(edited, find_quick(edited, 300), after) fails error.Error {
     status: 409,

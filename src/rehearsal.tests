@@ -12,8 +12,8 @@ const whenever = 1_000
 // Where several garments are due together, those in `held_up` come off last and go on first.
 pub fn rehearse(show: [Appearance], held_up: [Garment] = []) -> List<Busy> {
   var timetable = List<Busy>()
-  for at, Appearance { actor_id, garments, starts, ends, .. } in show {
-    timetable.push(Busy { at, task: :perform, garments, from: starts, to: ends })
+  for at, Appearance { actor_id, garments, enters, exits, .. } in show {
+    timetable.push(Busy { at, task: :perform, garments, from: enters, to: exits })
     (earlier, later) = (show[..at], show[at + 1..])
 
     // Each garment that has to move, with when another actor needs it or is done with it.
@@ -21,27 +21,27 @@ pub fn rehearse(show: [Appearance], held_up: [Garment] = []) -> List<Busy> {
     for garment in garments {
       next = later.find_where(other => other.garments.has(garment))
       if next is some(i) and later[i].actor_id != actor_id {
-        off.push((later[i].starts, garment))
+        off.push((later[i].enters, garment))
       } else if next is none or next != later.find_where(own => own.actor_id == actor_id) {
         off.push((whenever, garment))
       }
 
       last = earlier.find_last_where(other => other.garments.has(garment))
       if last is some(i) and earlier[i].actor_id != actor_id {
-        on.push((earlier[i].ends, garment))
+        on.push((earlier[i].exits, garment))
       } else if last is none or last != earlier.find_last_where(own => own.actor_id == actor_id) {
         on.push((-whenever, garment))
       }
     }
 
-    var clock = Int(ends)
+    var clock = Int(exits)
     for (_, garment) in off.sorted_by(pair => (pair.0, held_up.has(pair.1))) {
       to = clock + garment.take_off
       timetable.push(Busy { at, task: :undress, garments: [garment], from: clock, to })
       clock = to
     }
 
-    clock = starts
+    clock = enters
     for (_, garment) in reverse on.sorted_by(pair => (pair.0, not held_up.has(pair.1))) {
       from = clock - garment.put_on
       timetable.push(Busy { at, task: :dress, garments: [garment], from, to: clock })
@@ -71,7 +71,7 @@ pub fn rehearsed_spares(show: [Appearance]) -> List<(Int, Int, Int)> {
         if garments.is_empty() { continue }
       }
 
-      var free = Int(a.ends), wanted = Int(b.starts)
+      var free = Int(a.exits), wanted = Int(b.enters)
       for busy in rehearse(show, held_up: garments) {
         if not busy.garments.any(garment => garments.has(garment)) { continue }
         if busy.at == from and busy.task == :undress { free = max(free, busy.to) }

@@ -55,7 +55,7 @@ pub spec fn is_wanted_by(plan: [Appearance], garment: Garment, from: Int, time: 
   any next in 0..plan.size {
     is_next_worn(plan, garment, from, next)
       and plan[next].actor_id != plan[from].actor_id
-      and plan[next].starts <= time
+      and plan[next].enters <= time
   }
 }
 
@@ -64,7 +64,7 @@ pub spec fn is_held_until(plan: [Appearance], garment: Garment, to: Int, time: I
   any last in 0..plan.size {
     is_next_worn(plan, garment, last, to)
       and plan[last].actor_id != plan[to].actor_id
-      and plan[last].ends >= time
+      and plan[last].exits >= time
   }
 }
 
@@ -87,7 +87,7 @@ pub spec fn time_to_receive(plan: [Appearance], to: Int, time: Int) -> Int {
 // This covers what passes between the two, and any other handover that may hold it up.
 pub spec fn time_to_hand_over(plan: [Appearance], from: Int, to: Int) -> Int {
   if not 0 <= from < to < plan.size { return 0 }
-  time_to_give(plan, from, plan[to].starts) + time_to_receive(plan, to, plan[from].ends)
+  time_to_give(plan, from, plan[to].enters) + time_to_receive(plan, to, plan[from].exits)
 }
 
 // The two are an actor's scenes running, or garments pass straight from one to the other.
@@ -102,7 +102,7 @@ pub spec fn is_change(plan: [Appearance], from: Int, to: Int) -> Bool {
 
 pub spec fn time_to_spare(plan: [Appearance], from: Int, to: Int) -> Int {
   if not 0 <= from < to < plan.size { return 0 }
-  gap = plan[to].starts - plan[from].ends
+  gap = plan[to].enters - plan[from].exits
   if plan[from].actor_id == plan[to].actor_id {
     gap - time_to_change(plan, from, to)
   } else {
@@ -135,7 +135,7 @@ pub spec fn is_quick(plan: [Appearance], from: Int, to: Int, max_spare: Int) -> 
 pub spec fn is_accurate(plan: [Appearance], change: Change) -> Bool {
   (from, to) = (change.from, change.to)
   is_change(plan, from, to)
-    and change.available == plan[to].starts - plan[from].ends
+    and change.available == plan[to].enters - plan[from].exits
     and change.available - change.needed == time_to_spare(plan, from, to)
     and if plan[from].actor_id == plan[to].actor_id {
       change.kind == :costume_change
@@ -168,10 +168,9 @@ pub spec fn are_the_quick_changes(plan: [Appearance], changes: [Change], max_spa
     }
   }
 
-  all_are_quick
-    and has_them_all
-    and has_no_repeats(changes)
-    and every i in 1..changes.size { plan[changes[i - 1].from].ends <= plan[changes[i].from].ends }
+  all_are_quick and has_them_all and has_no_repeats(changes) and every i in 1..changes.size {
+    plan[changes[i - 1].from].exits <= plan[changes[i].from].exits
+  }
 }
 
 // ## The harm that must never happen
@@ -182,7 +181,7 @@ pub spec fn shares_no_garment_too_soon(plan: [Appearance]) -> Bool {
     every earlier in 0..later {
       every garment in plan[earlier].garments {
         if plan[later].garments.has(garment) and plan[earlier].actor_id != plan[later].actor_id {
-          plan[earlier].ends + garment.take_off + garment.put_on <= plan[later].starts
+          plan[earlier].exits + garment.take_off + garment.put_on <= plan[later].enters
         }
       }
     }
@@ -192,7 +191,9 @@ pub spec fn shares_no_garment_too_soon(plan: [Appearance]) -> Bool {
 pub spec fn has_no_actor_in_two_scenes(plan: [Appearance]) -> Bool {
   every later in 0..plan.size {
     every earlier in 0..later {
-      if plan[earlier].actor_id == plan[later].actor_id { plan[earlier].ends <= plan[later].starts }
+      if plan[earlier].actor_id == plan[later].actor_id {
+        plan[earlier].exits <= plan[later].enters
+      }
     }
   }
 }
@@ -200,15 +201,17 @@ pub spec fn has_no_actor_in_two_scenes(plan: [Appearance]) -> Bool {
 // At no moment is an actor behind with what others want from them, however many are waiting.
 pub spec fn has_no_giver_behind(plan: [Appearance]) -> Bool {
   every at in 0..plan.size {
-    every time: Seconds { time_to_give(plan, at, time) <= max(time - plan[at].ends, 0) }
+    every time: Seconds {
+      time_to_give(plan, at, time) <= max(time - plan[at].exits, 0)
+    }
   }
 }
 
-// Nor do they get more, from any moment on, than they can put on before their scene.
+// Nor do they get more, from any moment on, than they can put on before they enter.
 pub spec fn has_no_receiver_behind(plan: [Appearance]) -> Bool {
   every at in 0..plan.size {
     every time: Seconds {
-      time_to_receive(plan, at, time) <= max(plan[at].starts - time, 0)
+      time_to_receive(plan, at, time) <= max(plan[at].enters - time, 0)
     }
   }
 }
@@ -229,7 +232,7 @@ pub proof fn time_for_every_change_is_enough(plan: [Appearance]) {
     prove every later in 0..plan.size {
       every earlier in 0..later {
         if plan[earlier].actor_id == plan[later].actor_id {
-          plan[earlier].ends <= plan[later].starts
+          plan[earlier].exits <= plan[later].enters
         }
       }
     } by {
@@ -250,14 +253,16 @@ pub proof fn time_for_every_change_is_enough(plan: [Appearance]) {
   }
 
   prove every at in 0..plan.size {
-    every time: Seconds { time_to_give(plan, at, time) <= max(time - plan[at].ends, 0) }
+    every time: Seconds {
+      time_to_give(plan, at, time) <= max(time - plan[at].exits, 0)
+    }
   } by {
     giver_keeps_up(plan, at, time)
   }
 
   prove every at in 0..plan.size {
     every time: Seconds {
-      time_to_receive(plan, at, time) <= max(plan[at].starts - time, 0)
+      time_to_receive(plan, at, time) <= max(plan[at].enters - time, 0)
     }
   } by {
     receiver_keeps_up(plan, at, time)
@@ -268,7 +273,7 @@ pub proof fn time_for_every_change_is_enough(plan: [Appearance]) {
 proof fn actor_is_free(plan: [Appearance], earlier: Int, later: Int) {
   require has_time_for_every_change(plan), 0 <= earlier < later < plan.size
   claim if plan[earlier].actor_id == plan[later].actor_id {
-    plan[earlier].ends <= plan[later].starts
+    plan[earlier].exits <= plan[later].enters
   }
 
   decreases later
@@ -280,7 +285,7 @@ proof fn actor_is_free(plan: [Appearance], earlier: Int, later: Int) {
 
 spec fn is_free_in_time(from: Appearance, to: Appearance, garment: Garment) -> Bool {
   time = if from.actor_id == to.actor_id { 0 } else { garment.take_off + garment.put_on }
-  from.ends + time <= to.starts
+  from.exits + time <= to.enters
 }
 
 // By induction, stepping back through the appearances that wear the garment.
@@ -302,7 +307,7 @@ proof fn garment_is_free(plan: [Appearance], garment: Garment, earlier: Int, lat
 // By induction, stepping back to a moment when one of the giver's handovers is due.
 proof fn giver_keeps_up(plan: [Appearance], at: Int, time: Int) {
   require has_time_for_every_change(plan), 0 <= at < plan.size, time >= -1
-  claim time_to_give(plan, at, time) <= max(time - plan[at].ends, 0)
+  claim time_to_give(plan, at, time) <= max(time - plan[at].exits, 0)
   decreases time + 1
 
   if time < 0 { return }
@@ -314,7 +319,7 @@ proof fn giver_keeps_up(plan: [Appearance], at: Int, time: Int) {
   if due is some(garment) {
     prove every to in 0..plan.size {
       if is_next_worn(plan, garment, at, to) and plan[to].actor_id != plan[at].actor_id {
-        time_to_give(plan, at, plan[to].starts) <= plan[to].starts - plan[at].ends
+        time_to_give(plan, at, plan[to].enters) <= plan[to].enters - plan[at].exits
       }
     } by {
       prove has_time(plan, at, to)
@@ -329,7 +334,7 @@ proof fn giver_keeps_up(plan: [Appearance], at: Int, time: Int) {
 // Likewise, stepping on to a moment when something comes free for the receiver.
 proof fn receiver_keeps_up(plan: [Appearance], at: Int, time: Int) {
   require has_time_for_every_change(plan), 0 <= at < plan.size, time <= 604_801
-  claim time_to_receive(plan, at, time) <= max(plan[at].starts - time, 0)
+  claim time_to_receive(plan, at, time) <= max(plan[at].enters - time, 0)
   decreases 604_801 - time
 
   if time > 604_800 { return }
@@ -341,7 +346,7 @@ proof fn receiver_keeps_up(plan: [Appearance], at: Int, time: Int) {
   if freed is some(garment) {
     prove every from in 0..plan.size {
       if is_next_worn(plan, garment, from, at) and plan[from].actor_id != plan[at].actor_id {
-        time_to_receive(plan, at, plan[from].ends) <= plan[at].starts - plan[from].ends
+        time_to_receive(plan, at, plan[from].exits) <= plan[at].enters - plan[from].exits
       }
     } by {
       prove has_time(plan, from, at)
@@ -362,7 +367,7 @@ pub proof fn time_for_whole_costumes_is_enough(plan: [Appearance], from: Int, to
   require if have_anything_in_common(plan[from], plan[to]) {
     plan[from].garments.sum(garment => garment.take_off)
         + plan[to].garments.sum(garment => garment.put_on)
-      <= plan[to].starts - plan[from].ends
+      <= plan[to].enters - plan[from].exits
   }
 
   claim has_time(plan, from, to)
@@ -370,8 +375,8 @@ pub proof fn time_for_whole_costumes_is_enough(plan: [Appearance], from: Int, to
   (before, after) = (plan[from], plan[to])
   some_take_less(before.garments, garment => not stays_on(plan, garment, from, to))
   some_take_less(after.garments, garment => not stays_on(plan, garment, from, to))
-  some_take_less(before.garments, garment => is_wanted_by(plan, garment, from, after.starts))
-  some_take_less(after.garments, garment => is_held_until(plan, garment, to, before.ends))
+  some_take_less(before.garments, garment => is_wanted_by(plan, garment, from, after.enters))
+  some_take_less(after.garments, garment => is_held_until(plan, garment, to, before.exits))
   if passing(plan, from, to).first() is some(garment) {
     prove is_next_worn(plan, garment, from, to)
     prove have_anything_in_common(before, after)

@@ -6,14 +6,14 @@ pub type Seconds = Int where 0 <= it <= 604_800
 
 pub data Garment { id: Int, take_off: Seconds, put_on: Seconds }
 
-// One actor in one scene, with all that they wear in it.
+// One actor in one scene, from their entrance to their exit, with all that they wear in it.
 pub data Appearance {
   actor_id: Int,
   scene_id: Int,
-  starts: Seconds,
-  ends: Seconds,
+  enters: Seconds,
+  exits: Seconds,
   garments: List<Garment>,
-} where starts < ends
+} where enters < exits
 
 // One actor changes their costume, or garments pass from one actor to another.
 pub type Kind = costume_change | handover
@@ -25,7 +25,7 @@ pub data Change {
   to: Size,
   take_off: List<Garment>,
   put_on: List<Garment>,
-  available: Int,  // It's negative if the two scenes overlap.
+  available: Int,  // It's negative if the two overlap.
   needed: Int,
 }
 
@@ -33,7 +33,7 @@ pub fn Change.spare(self) -> Int { @available - @needed }
 
 // Returns the changes, in the order of the appearances that they lead to.
 pub fn changes(appearances: [Appearance]) -> List<Change> {
-  require every i in 1..appearances.size { appearances[i - 1].starts <= appearances[i].starts }
+  require every i in 1..appearances.size { appearances[i - 1].enters <= appearances[i].enters }
   claim every change in result { rules.is_accurate(appearances, change) }
   claim rules.has_no_repeats(result)
   claim every to in 0..appearances.size {
@@ -189,7 +189,7 @@ fn costume_change(appearances: [Appearance], origins: Links, from: Size, to: Siz
     garment => not rules.stays_on(appearances, garment, from, to),
   )
   needed = time_to_take_off(take_off) + time_to_put_on(put_on)
-  available = appearances[to].starts - appearances[from].ends
+  available = appearances[to].enters - appearances[from].exits
   Change { kind: :costume_change, from, to, take_off, put_on, available, needed }
 }
 
@@ -273,22 +273,22 @@ fn handover(
     garment => rules.is_next_worn(appearances, garment, from, to),
   )
   comes_off_first = giver.garments.filter(garment => {
-    is_wanted_by(appearances, destinations, garment, giver.actor_id, receiver.starts)
+    is_wanted_by(appearances, destinations, garment, giver.actor_id, receiver.enters)
   })
 
   goes_on_last = receiver.garments.filter(garment => {
-    is_held_until(appearances, origins, garment, receiver.actor_id, giver.ends)
+    is_held_until(appearances, origins, garment, receiver.actor_id, giver.exits)
   })
 
   proof filter_same(
     giver.garments,
-    garment => is_wanted_by(appearances, destinations, garment, giver.actor_id, receiver.starts),
-    garment => rules.is_wanted_by(appearances, garment, from, receiver.starts),
+    garment => is_wanted_by(appearances, destinations, garment, giver.actor_id, receiver.enters),
+    garment => rules.is_wanted_by(appearances, garment, from, receiver.enters),
   )
   proof filter_same(
     receiver.garments,
-    garment => is_held_until(appearances, origins, garment, receiver.actor_id, giver.ends),
-    garment => rules.is_held_until(appearances, garment, to, giver.ends),
+    garment => is_held_until(appearances, origins, garment, receiver.actor_id, giver.exits),
+    garment => rules.is_held_until(appearances, garment, to, giver.exits),
   )
   Change {
     kind: :handover,
@@ -296,7 +296,7 @@ fn handover(
     to,
     take_off: passed,
     put_on: passed,
-    available: receiver.starts - giver.ends,
+    available: receiver.enters - giver.exits,
     needed: time_to_take_off(comes_off_first) + time_to_put_on(goes_on_last),
   }
 }
@@ -309,7 +309,7 @@ fn is_wanted_by(
   time: Seconds,
 ) -> Bool {
   next = destinations.get(garment) else return false
-  appearances[next].actor_id != giver_id and appearances[next].starts <= time
+  appearances[next].actor_id != giver_id and appearances[next].enters <= time
 }
 
 fn is_held_until(
@@ -320,7 +320,7 @@ fn is_held_until(
   time: Seconds,
 ) -> Bool {
   last = origins.get(garment) else return false
-  appearances[last].actor_id != receiver_id and appearances[last].ends >= time
+  appearances[last].actor_id != receiver_id and appearances[last].exits >= time
 }
 
 fn time_to_take_off(garments: [Garment]) -> Int { garments.sum(garment => garment.take_off) }

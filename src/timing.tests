@@ -7,8 +7,8 @@ const ann = 1
 const bo = 2
 const cy = 3
 
-fn wears(actor_id: Int, starts: Seconds, ends: Seconds, garments: [Garment]) -> Appearance {
-  Appearance { actor_id, scene_id: starts, starts, ends, garments: copy garments }
+fn wears(actor_id: Int, enters: Seconds, exits: Seconds, garments: [Garment]) -> Appearance {
+  Appearance { actor_id, scene_id: enters, enters, exits, garments: copy garments }
 }
 
 // Returns each change as (from, to, time to spare).
@@ -101,17 +101,17 @@ test "two actors can swap garments" {
 
 type Few = Int where 0 <= it <= 2
 type Moments = Int where 0 <= it <= 40
-data Drawn { actor: Few, starts: Moments, extra_length: Few, wears: [Bool; 3] }
+data Drawn { actor: Few, enters: Moments, extra_length: Few, wears: [Bool; 3] }
 type DrawnShow = List<Drawn> where it.size <= 6
 
 fn show_of(drawn: [Drawn], times: [(Few, Few); 3]) -> List<Appearance> {
-  drawn.sorted_by(one => one.starts).map(one => {
+  drawn.sorted_by(one => one.enters).map(one => {
     var garments = List<Garment>()
     for id, (take_off, put_on) in times {
       if one.wears[id] { garments.push(Garment { id, take_off, put_on }) }
     }
 
-    wears(one.actor, one.starts, one.starts + 1 + one.extra_length, garments)
+    wears(one.actor, one.enters, one.enters + 1 + one.extra_length, garments)
   })
 }
 

@@ -50,7 +50,7 @@ with running() as admin:
         listed = [(ends_of(item), item["spare_seconds"]) for item in items]
         assert sorted(listed) == sorted(one for one in expected if one[1] <= max_spare)
         times = [item["from"]["scene"]["ends"] for item in items]
-        assert times == sorted(times)
+        assert times == sorted(times) == [item["from"]["exits"] for item in items]
 
     # Cutting the first scene moves every later change up, some of them onto a page that's been read.
     first_page = dee.expect(200, "GET", f"{show}/quick-changes")

@@ -338,3 +338,18 @@ pub fn assignments(view: View) -> sql.Rows<Assignments> {
 pub fn assignments_to_edit(revision: Revision) -> sql.Writable<Assignments, sql.Everyone> {
   Assignments.rows().restrict_to("production_id = {revision.view.production_id}")
 }
+
+pub type Cues {}
+
+Cues is tables.Shared {
+  name = "cue"
+  fixed = ["production_id"]
+}
+
+pub fn cues(view: View) -> sql.Rows<Cues> {
+  Cues.rows().where("production_id = {view.production_id}").read_only()
+}
+
+pub fn cues_to_edit(revision: Revision) -> sql.Writable<Cues, sql.Everyone> {
+  Cues.rows().restrict_to("production_id = {revision.view.production_id}")
+}

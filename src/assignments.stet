@@ -6,6 +6,7 @@ import server/db { Page, Tx }
 import server/http
 import server/verbs { Verbs }
 import ./access { Designer, Member, Revision }
+import ./cues { Cue, CueKey }
 import ./plan
 import ./wire { Paging }
 
@@ -33,9 +34,14 @@ fn list_assignments(
   tx.page<Assignment>(rows, "scene_id, actor_id, garment_id", paging.page())
 }
 
-// Many assignments change together, because the steps between two good plans may be bad ones. A hat
-// that's worn through two scenes with no gap can't be added to just one of them first.
-data Edits is Json { remove: List<Assignment> = [], add: List<Assignment> = [] }
+// Many assignments and cues change together, because the steps between two good plans may be bad
+// ones. A hat that's worn through two scenes with no gap can't be added to just one of them first.
+data Edits is Json {
+  remove: List<Assignment> = [],
+  add: List<Assignment> = [],
+  clear_cues: List<CueKey> = [],
+  set_cues: List<Cue> = [],
+} where not cues.has_repeats(set_cues), "set_cues can't have the same actor and scene twice"
 
 fn edit_assignments(designer: Designer, edit tx: Tx, production: Int, edits: Edits) {
   plan.revise(edit tx, designer, production, (same, revision) => {
@@ -45,6 +51,7 @@ fn edit_assignments(designer: Designer, edit tx: Tx, production: Int, edits: Edi
       delete from {assignments}
       where (scene_id, actor_id, garment_id) in (select * from {as_rows(edits.remove)} removed)
       """)
+    cues.clear_and_set(edit same, designer, revision, edits.clear_cues, edits.set_cues)
     same.execute("""
       insert into {assignments} (production_id, scene_id, actor_id, garment_id, starts, ends)
       select scene.production_id, scene.id, added.actor_id, added.garment_id, scene.starts, scene.ends

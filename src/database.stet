@@ -133,5 +133,23 @@ pub Migrations is db.Schema {
         insert into note_counter select actor_id, max(id) from fitting_note group by actor_id
         """,
     ).block_rollback(),
+    // Like an assignment, a cue has a copy of its scene's times. An older build would ignore cues,
+    // and so let an edit take away an actor's time on stage.
+    db.step(
+      "create_cue",
+      """
+        create table cue (
+          production_id bigint not null,
+          scene_id bigint not null,
+          actor_id bigint not null references actor,
+          starts integer not null,
+          ends integer not null,
+          enters_late_seconds integer not null check (enters_late_seconds >= 0),
+          exits_early_seconds integer not null check (exits_early_seconds >= 0),
+          primary key (production_id, scene_id, actor_id),
+          foreign key (scene_id, production_id, starts, ends)
+            references scene (id, production_id, starts, ends) on update cascade on delete cascade)
+        """,
+    ).block_rollback(),
   ]
 }

@@ -85,6 +85,41 @@ pub fn Show.assignments(self, query: Str = "") -> List<Worn> {
   listed.map(one => (one.scene_id, one.actor_id, one.garment_id))
 }
 
+// The ids of a scene and an actor, and how late they enter and how early they exit.
+pub type Cued = (Int, Int, Int, Int)
+
+data CueKey is Json { scene_id: Int, actor_id: Int }
+
+data Cue is Json {
+  scene_id: Int,
+  actor_id: Int,
+  enters_late_seconds: Int,
+  exits_early_seconds: Int,
+}
+
+pub fn Show.cue(self, set: [Cued], clear: [(Int, Int)] = [], add: [Worn] = []) -> Reply {
+  set_cues = set.map(((scene_id, actor_id, late, early)) => {
+    Cue { scene_id, actor_id, enters_late_seconds: late, exits_early_seconds: early }
+  })
+
+  clear_cues = clear.map(((scene_id, actor_id)) => CueKey { scene_id, actor_id })
+  body = json.object().put("set_cues", set_cues).put("clear_cues", clear_cues)
+  @patch("assignments", body.put("add", as_assignments(add)).finish())
+}
+
+// Returns the ids of each cue's scene and actor, and when they enter and exit.
+pub fn Show.cue_times(self, query: Str = "") -> List<(Int, Int, Int, Int)> {
+  listed = json.parse(@get("cues{query}").body)
+  listed.at("items").items().map(cue => {
+    (
+      cue.at("scene_id").int(),
+      cue.at("actor_id").int(),
+      cue.at("enters").int(),
+      cue.at("exits").int(),
+    )
+  })
+}
+
 // Returns the time to spare in each of the report's changes.
 pub fn Show.spares(self, query: Str = "") -> List<Int> {
   report = json.parse(@get("quick-changes{query}").body)

@@ -14,6 +14,7 @@ import ./access
 import ./accounts
 import ./actors
 import ./assignments
+import ./cues
 import ./database
 import ./fitters
 import ./fitting_notes
@@ -79,6 +80,7 @@ fn add_routes_that_take_retries(edit router: http.Router<Text>) {
   measurements.add_routes(edit router)
   fitting_notes.add_routes(edit router)
   productions.add_routes(edit router)
+  cues.add_routes(edit router)
 
   // These work through a production's whole plan. The largest takes under a second.
   router.with(http.Options { cpu: 5s }, group => {

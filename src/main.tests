@@ -14,6 +14,7 @@ fn stage_quick_changes(show: Show, ann: Int, bo: Int) {
   (ball, duel) = (show.add_scene("Ball", 0, 300), show.add_scene("Duel", 330, 600))
   (coat, hat) = (show.add_garment("Coat", 10, 20), show.add_garment("Hat", 2, 3))
   expect show.assign([(ball, ann, coat), (duel, ann, hat), (duel, bo, coat)]).status() == 204
+  expect show.cue([(ball, ann, 5, 0)]).status() == 204
 }
 
 test "no reply to anyone else depends on an actor's measurements or notes" {
@@ -80,6 +81,7 @@ fn set_up_department(_name: Str) -> Customer {
       ([sue, fitter, admin()], "select * from scene"),
       ([sue, fitter, admin()], "select * from garment"),
       ([sue, fitter, admin()], "select * from assignment"),
+      ([sue, fitter, admin()], "select * from cue"),
       ([fitter, admin()], "select * from actor"),
       ([dee, fitter, admin()], "select * from actor_fitter"),
       ([dee, sue, fitter], "select id, name, role, token_hash::text from account"),

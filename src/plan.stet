@@ -1,4 +1,4 @@
-// A production's plan is its scenes and all that's worn in them. Every edit to one is made here,
+// A production's plan is its scenes, its cues and all that's worn. Every edit to one is made here,
 // and is only kept if the whole plan still has time for every change.
 import error
 import sql { Row }
@@ -25,137 +25,167 @@ pub fn revise<R: Owned>(
     any access.lock_production(_, _, _) returned locked { locked.view == view }
   }
 
-  claim if succeeds { last load returned plan and rules.is_performable(plan) }
+  claim before appearances_of(checked) { last load returned parts and checked == parts }
+  claim if succeeds {
+    last appearances_of returned plan and rules.is_performable(plan)
+  }
 
   // An edit that could be made is only refused if the plan is too large or lacks time.
-  claim every load(_, _) returned plan {
-    succeeds == (is_within_limits(plan) and rules.has_time_for_every_change(plan))
+  claim every load(_, _) returned parts {
+    succeeds
+      == (is_within_limits(parts)
+        and last appearances_of returned plan
+        and rules.has_time_for_every_change(plan))
   }
 
   revision = access.lock_production(edit tx, designer, production_id)
   outcome = make_edit(edit tx, revision)
-  appearances = load(edit tx, revision.view)
-  check_size(appearances)
-  check_times(appearances)
+  parts = load(edit tx, revision.view)
+  check_size(parts)
+  check_times(appearances_of(parts))
   outcome
 }
 
-data Worn is Row {
+// A scene's times, and an actor's cue in it. Without a cue, they're neither late nor early.
+data Times is Row { starts: Seconds, ends: Seconds, has_cue: Bool, late: Seconds, early: Seconds }
+
+// One actor's part in one scene, as it's stored. An edit may have left it no time on stage.
+pub data Part { actor_id: Int, scene_id: Int, times: Times, garments: List<Garment> }
+
+// An assignment, or a cue that has none, and so has no `garment_id`.
+data Line is Row {
   actor_id: Int,
   scene_id: Int,
-  starts: Seconds,
-  ends: Seconds,
-  garment_id: Int,
-  take_off_seconds: Seconds,
-  put_on_seconds: Seconds,
+  times: Times,
+  garment_id: Int?,
+  take_off: Seconds,
+  put_on: Seconds,
 }
 
-// Returns the production's appearances in the order that they start. An actor appears in a scene if
-// they wear something in it.
-pub fn load(edit tx: Tx, view: View) -> List<Appearance> {
-  claim if succeeds { last Tx.all<Worn> returned worn and has_just(result, worn) }
+// Returns the production's parts in order of entrance. An actor has a part in a scene if they have
+// a garment or a cue in it.
+pub fn load(edit tx: Tx, view: View) -> List<Part> {
+  claim if succeeds { last Tx.all<Line> returned lines and has_just(result, lines) }
 
   // A garment that was listed twice would be given twice its time.
   claim if succeeds {
-    last Tx.all<Worn> returned worn and count_assignments(result) == worn.size
+    last Tx.all<Line> returned lines and count_assignments(result) == count_worn(lines)
   }
 
-  worn = tx.all<Worn>("""
-    select actor_id, scene_id, starts, ends, garment_id, take_off_seconds, put_on_seconds
+  lines = tx.all<Line>("""
+    select actor_id, scene_id, starts, ends, cue.production_id is not null as has_cue,
+      coalesce(cue.enters_late_seconds, 0) as late, coalesce(cue.exits_early_seconds, 0) as early,
+      garment_id, coalesce(take_off_seconds, 0) as take_off, coalesce(put_on_seconds, 0) as put_on
     from {access.assignments(view)} join {access.garments(view)} on garment.id = garment_id
-    order by starts, scene_id, actor_id, garment_id
+      full join {access.cues(view)} using (scene_id, actor_id, starts, ends)
+    order by starts + coalesce(cue.enters_late_seconds, 0), scene_id, actor_id, garment_id
     """)
-  appearances_of(worn)
+  parts_of(lines)
 }
 
-spec fn wears(appearance: Appearance, garment: Garment, row: Worn) -> Bool {
-  (appearance.actor_id, appearance.scene_id) == (row.actor_id, row.scene_id)
-    and (garment.id, garment.take_off, garment.put_on)
-      == (row.garment_id, row.take_off_seconds, row.put_on_seconds)
+spec fn assigns(line: Line, garment: Garment) -> Bool {
+  line.garment_id == some(garment.id)
+    and (line.take_off, line.put_on) == (garment.take_off, garment.put_on)
 }
 
-spec fn has_times_of(appearance: Appearance, row: Worn) -> Bool {
-  (appearance.scene_id, appearance.enters, appearance.exits) == (row.scene_id, row.starts, row.ends)
+spec fn is_in(line: Line, part: Part) -> Bool {
+  (part.actor_id, part.scene_id) == (line.actor_id, line.scene_id)
+    and (line.garment_id is none or any garment in part.garments { assigns(line, garment) })
 }
 
-// No assignment is lost or made up, and each appearance has its scene's times.
-spec fn has_just(plan: [Appearance], worn: [Worn]) -> Bool {
-  loses_none = every row in worn {
-    any appearance in plan {
-      any garment in appearance.garments { wears(appearance, garment, row) }
+spec fn has_times_of(part: Part, line: Line) -> Bool {
+  (part.actor_id, part.scene_id, part.times) == (line.actor_id, line.scene_id, line.times)
+}
+
+// No line is lost or made up, and each part has the times and the cue that were read for it.
+spec fn has_just(parts: [Part], lines: [Line]) -> Bool {
+  loses_none = every line in lines {
+    any part in parts { is_in(line, part) }
+  }
+
+  adds_none = every part in parts {
+    every garment in part.garments {
+      any line in lines { is_in(line, part) and assigns(line, garment) }
     }
   }
 
-  adds_none = every appearance in plan {
-    every garment in appearance.garments {
-      any row in worn { wears(appearance, garment, row) }
-    }
-  }
-
-  keeps_times = every appearance in plan {
-    any row in worn { has_times_of(appearance, row) }
+  keeps_times = every part in parts {
+    any line in lines { has_times_of(part, line) }
   }
 
   loses_none and adds_none and keeps_times
 }
 
-spec fn count_assignments(plan: [Appearance]) -> Int {
-  plan.sum(appearance => appearance.garments.size)
-}
+spec fn count_assignments(parts: [Part]) -> Int { parts.sum(part => part.garments.size) }
+spec fn count_worn(lines: [Line]) -> Int { lines.count(line => line.garment_id is not none) }
 
-fn appearances_of(worn: [Worn]) -> List<Appearance> {
-  claim has_just(result, worn)
-  claim count_assignments(result) == worn.size
+fn parts_of(lines: [Line]) -> List<Part> {
+  claim has_just(result, lines)
+  claim count_assignments(result) == count_worn(lines)
 
-  costumes = worn.chunks_by(row => (row.scene_id, row.actor_id))
-  plan = costumes.map(costume => {
-    Worn { actor_id, scene_id, starts, ends, .. } = costume[0]
-    garments = costume.map(row => {
-      Garment { id: row.garment_id, take_off: row.take_off_seconds, put_on: row.put_on_seconds }
+  runs = lines.chunks_by(line => (line.scene_id, line.actor_id))
+  parts = runs.map(run => {
+    Line { actor_id, scene_id, times, .. } = run[0]
+    garments = run.filter_map(line => {
+      Garment { id: try line.garment_id, take_off: line.take_off, put_on: line.put_on }
     })
 
-    Appearance { actor_id, scene_id, enters: starts, exits: ends, garments }
+    Part { actor_id, scene_id, times, garments }
   })
 
-  // Each row is in a costume, and each costume's rows are in its appearance.
-  prove every row in worn {
-    any costume in costumes { costume.has(row) }
+  // Each line is in a run, and each run's lines are in its part.
+  prove every line in lines {
+    any run in runs { run.has(line) }
   }
 
-  prove every i, costume in costumes {
-    every row in costume {
-      any garment in plan[i].garments { wears(plan[i], garment, row) }
-    }
+  prove every i, run in runs {
+    every line in run { is_in(line, parts[i]) }
   }
 
-  prove count_assignments(plan) == worn.size by { same_sizes(plan, costumes) }
+  prove count_assignments(parts) == count_worn(lines) by { same_sizes(parts, runs) }
 
-  plan
+  parts
 }
 
-proof fn same_sizes(plan: [Appearance], costumes: [[Worn]]) {
-  require plan.size == costumes.size
-  require every i in 0..plan.size { plan[i].garments.size == costumes[i].size }
-  claim count_assignments(plan) == costumes.sum(run => run.size)
-  decreases plan.size
+proof fn same_sizes(parts: [Part], runs: [[Line]]) {
+  require parts.size == runs.size
+  require every i in 0..parts.size { parts[i].garments.size == count_worn(runs[i]) }
+  claim count_assignments(parts) == runs.sum(run => count_worn(run))
+  decreases parts.size
 
-  if plan.size > 0 { same_sizes(plan[..plan.size - 1], costumes[..plan.size - 1]) }
+  if parts.size > 0 { same_sizes(parts[..parts.size - 1], runs[..parts.size - 1]) }
 }
 
-spec fn is_within_limits(plan: [Appearance]) -> Bool {
-  count_assignments(plan) <= 50_000 and every appearance in plan { appearance.garments.size <= 100 }
+spec fn is_within_limits(parts: [Part]) -> Bool {
+  count_assignments(parts) <= 50_000 and every part in parts { part.garments.size <= 100 }
 }
 
-fn check_size(appearances: [Appearance]) {
-  claim succeeds == is_within_limits(appearances)
+fn check_size(parts: [Part]) {
+  claim succeeds == is_within_limits(parts)
 
-  if appearances.sum(appearance => appearance.garments.size) > max_assignments {
+  if parts.sum(part => part.garments.size) > max_assignments {
     fail error.conflict("a production can have {max_assignments} assignments", code: "too_large")
   }
 
-  if appearances.any(appearance => appearance.garments.size > max_garments_in_costume) {
+  if parts.any(part => part.garments.size > max_garments_in_costume) {
     fail error.conflict("a costume can have {max_garments_in_costume} garments", code: "too_large")
   }
+}
+
+// Works out each part's entrance and exit. It fails with 409 if one has no time between them.
+pub fn appearances_of(parts: [Part]) -> List<Appearance> {
+  parts.map(part => {
+    Part { actor_id, scene_id, times, garments } = part
+    (enters, exits) = (times.starts + times.late, times.ends - times.early)
+    if exits <= enters {
+      fail error.conflict(
+        "actor {actor_id} would have no time on stage in scene {scene_id}",
+        code: "no_time_on_stage",
+      )
+    }
+
+    Appearance { actor_id, scene_id, enters, exits, garments }
+  })
 }
 
 fn check_times(appearances: [Appearance]) {

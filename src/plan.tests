@@ -108,9 +108,35 @@ test "lending a garment is refused if it leaves the lender no time for the rest 
   })
 }
 
-fn costume_of(size: Size) -> Appearance {
+test "no edit to a cue or a scene leaves an actor under a second on stage" {
+  with_server(() => {
+    Stage { show, ball, duel, ann, bo, coat, .. } = set_stage()
+    worn = if each(true, false) { [(ball, bo, coat)][..] } else { [] }
+    expect show.cue([(ball, bo, 200, 99)], add: worn).status() == 204
+
+    for refused in [
+      show.cue([(ball, bo, 200, 100)]),
+      show.cue([(ball, bo, 604_800, 604_800)]),
+      show.patch("scenes/{ball}", `{"starts":1}`),
+      show.patch("scenes/{ball}", `{"ends":50}`),
+      // This would also leave Ann no time to change.
+      show.cue([(ball, bo, 300, 0)], add: [
+        (ball, ann, show.add_garment("Gown", 99, 0)),
+        (duel, ann, coat),
+      ]),
+    ] {
+      expect refused.status() == 409 and refused.text_at("code") == "no_time_on_stage"
+      expect refused.text_at("error") == "actor 2 would have no time on stage in scene 1"
+    }
+
+    expect show.cue_times() == [(ball, bo, 200, 201)] and show.assignments() == worn
+  })
+}
+
+fn costume_of(size: Size) -> Part {
   garments = List.filled_by(size, id => Garment { id, take_off: 0, put_on: 0 })
-  Appearance { actor_id: 1, scene_id: 1, enters: 0, exits: 1, garments }
+  times = Times { starts: 0, ends: 1, has_cue: false, late: 0, early: 0 }
+  Part { actor_id: 1, scene_id: 1, times, garments }
 }
 
 test "a plan may reach its limits but not pass them" {

@@ -65,15 +65,16 @@ data QuickChange {
 data Report is Json { items: List<QuickChange>, next: Bookmark? }
 
 fn list_quick_changes(member: Member, edit tx: Tx, production: Int, wanted: Wanted) -> Report {
+  claim before plan.appearances_of(shown) { last plan.load returned parts and shown == parts }
   claim if succeeds {
-    last plan.load returned appearances and any find_quick(_, _) returned quick {
+    last plan.appearances_of returned appearances and any find_quick(_, _) returned quick {
       rules.are_the_quick_changes(appearances, quick, wanted.max_spare_seconds)
         and is_page_of(appearances, quick, wanted.after.position, result)
     }
   }
 
   view = access.view_production(edit tx, member, production)
-  appearances = plan.load(edit tx, view)
+  appearances = plan.appearances_of(plan.load(edit tx, view))
   quick = find_quick(appearances, wanted.max_spare_seconds)
   check_bookmark(appearances, quick, wanted.after)
   names = load_names(edit tx, member, view)
@@ -197,10 +198,10 @@ type Names {
 data Responsible is Row { actor_id: Int, fitter: Named }
 
 fn load_names(edit tx: Tx, member: Member, view: View) -> Names {
-  assignments = access.assignments(view)
+  (assignments, cues) = (access.assignments(view), access.cues(view))
   scenes = tx.all<Scene>("""
     select id, name, starts, ends from {access.scenes(view)}
-    where id in (select assignment.scene_id from {assignments})
+    where id in (select assignment.scene_id from {assignments} union select cue.scene_id from {cues})
     """)
   garments = tx.all<Named>("""
     select id, name from {access.garments(view)}

@@ -139,3 +139,19 @@ test "a bookmark is refused just if an edit has altered the changes before it" {
 }
 
 expect ["", "-1", "x", "4.", "4.x", "4.5.6"].all(text => Bookmark.read(text) is none)
+
+test "a scene in which an actor only has a cue is at one end of their changes" {
+  with_server(() => {
+    Fitting { show, ann, bo, .. } = new_fitting()
+    (ball, ghost) = (show.add_scene("Ball", 0, 300), show.add_scene("Ghost", 300, 400))
+    (duel, hat) = (show.add_scene("Duel", 400, 600), show.add_garment("Hat", 10, 20))
+    cued = [(ghost, ann, 15, 20), (ball, bo, 0, 0), (duel, bo, 0, 0)]
+    expect show.cue(cued, add: [(ball, ann, hat), (duel, ann, hat)]).status() == 204
+
+    report = show.get("quick-changes")
+    expect show.spares() == [5, 0]
+    expect report.json_at("items.0.to")
+      == `{"scene":{"id":2,"name":"Ghost","starts":300,"ends":400},"actor":{"id":1,"name":"Ann"},"fitter":{"id":3,"name":"Fay"},"enters":315}`
+    expect report.int_at("items.1.from.exits") == 380
+  })
+}

@@ -53,9 +53,12 @@ fn edit_assignments(designer: Designer, edit tx: Tx, production: Int, edits: Edi
       """)
     cues.clear_and_set(edit same, designer, revision, edits.clear_cues, edits.set_cues)
     same.execute("""
-      insert into {assignments} (production_id, scene_id, actor_id, garment_id, starts, ends)
-      select scene.production_id, scene.id, added.actor_id, added.garment_id, scene.starts, scene.ends
+      insert into {assignments} (production_id, scene_id, actor_id, garment_id, starts, ends,
+        enters_late_seconds, exits_early_seconds)
+      select scene.production_id, scene.id, added.actor_id, added.garment_id, scene.starts, scene.ends,
+        coalesce(cue.enters_late_seconds, 0), coalesce(cue.exits_early_seconds, 0)
       from {as_rows(edits.add)} added join {access.scenes(revision.view)} on scene.id = added.scene_id
+        left join {access.cues(revision.view)} using (scene_id, actor_id)
       on conflict (scene_id, actor_id, garment_id) do nothing
       """)
   })

@@ -72,3 +72,23 @@ test "the database itself keeps a garment off two people at once"
     }
   })
 }
+
+test "the database's own check goes by cues as they're set and cleared"
+    with Keys, keys.KeyChecks = fake_keys() {
+  run_server(() => {
+    show = new_show()
+    (ball, duel) = (show.add_scene("Ball", 0, 300), show.add_scene("Duel", 300, 600))
+    (ann, bo, pin) = (show.add_actor("Ann"), show.add_actor("Bo"), show.add_garment("Pin", 0, 0))
+    expect show.assign([(ball, ann, pin), (duel, bo, pin)]).status() == 204
+    expect show.cue([(ball, ann, 0, 10), (duel, bo, 5, 0)]).status() == 204
+    expect show.patch("scenes/{ball}", `{"ends":315}`).status() == 204
+    expect show.patch("scenes/{ball}", `{"ends":305}`).status() == 204
+    expect show.cue([], clear: [(ball, ann)]).status() == 204
+    with db.Pool = db.new_pool(), db.Db = test_db.of_scene() {
+      expect db.execute("update scene set ends = 306 where id = {ball}") fails error.Error {
+        cause: :duplicate("worn_once_at_a_time"),
+        ..,
+      }
+    }
+  })
+}

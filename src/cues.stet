@@ -86,6 +86,24 @@ pub fn clear_and_set(
     ) as given (scene_id, actor_id, late, early)
       join {access.scenes(revision.view)} on scene.id = given.scene_id
     """)
+  copy_to_assignments(edit tx, revision)
+}
+
+// The database's constraint on garments reads each assignment's copy of its cue. Every row here
+// exists already, but an insert can join the two tables, where an update would look up each cue.
+fn copy_to_assignments(edit tx: Tx, revision: Revision) {
+  tx.execute("""
+    insert into {access.assignments_to_edit(revision)} (production_id, scene_id, actor_id, garment_id,
+      starts, ends, enters_late_seconds, exits_early_seconds)
+    select assignment.production_id, scene_id, actor_id, garment_id, assignment.starts, assignment.ends,
+      coalesce(cue.enters_late_seconds, 0), coalesce(cue.exits_early_seconds, 0)
+    from {access.assignments(revision.view)} left join {access.cues(revision.view)} using (scene_id, actor_id)
+    where assignment.enters_late_seconds <> coalesce(cue.enters_late_seconds, 0)
+      or assignment.exits_early_seconds <> coalesce(cue.exits_early_seconds, 0)
+    on conflict (scene_id, actor_id, garment_id) do update
+      set enters_late_seconds = excluded.enters_late_seconds,
+        exits_early_seconds = excluded.exits_early_seconds
+    """)
 }
 
 // Fails with 404 unless every actor exists, and every scene is this production's.

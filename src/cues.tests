@@ -1,5 +1,11 @@
-import server/scenarios { anonymous }
-import ./harness { admin, hire, new_show, with_server }
+import json
+import keys
+import server/db { Schema }
+import server/scenarios { Reply, anonymous }
+import server/test_db
+import ./database
+import ./harness { Fitting, Show, admin, fake_keys, hire, new_fitting, new_show, with_server }
+import ./main
 
 with scenarios
 
@@ -101,5 +107,118 @@ test "all staff list cues, and nobody else" {
     expect admin().get(show.path("cues")).status() == 403
     expect anonymous().get(show.path("cues")).status() == 401
     expect show.designer.get("/productions/99/cues").status() == 404
+  })
+}
+
+fn refusal(reply: Reply) -> Text {
+  expect reply.status() == 409
+  reply.text_at("code")
+}
+
+// Returns each of the report's changes as (actor who enters, exits, enters, available, needed).
+fn changes(show: Show) -> List<(Int, Int, Int, Int, Int)> {
+  report = json.parse(show.get("quick-changes").body)
+  report.at("items").items().map(item => {
+    (from, to) = (item.at("from"), item.at("to"))
+    (available, needed) = (item.at("available_seconds").int(), item.at("needed_seconds").int())
+    (
+      to.at("actor").at("id").int(),
+      from.at("exits").int(),
+      to.at("enters").int(),
+      available,
+      needed,
+    )
+  })
+}
+
+test "a production that was stored before there were cues is timed as it was, and can have them"
+    with Keys, keys.KeyChecks = fake_keys() {
+  old_rows: Sql = """
+    insert into production (name) values ('Hamlet');
+    insert into actor (name) values ('Ann'), ('Bo');
+    insert into scene (production_id, name, starts, ends)
+    values (1, 'Ball', 0, 300), (1, 'Duel', 330, 600);
+    insert into garment (production_id, name, take_off_seconds, put_on_seconds)
+    values (1, 'Coat', 10, 20);
+    insert into assignment values (1, 1, 1, 1, 0, 300), (1, 2, 2, 1, 330, 600)
+    """
+  test_db.run(main.main, database.Migrations.steps[..11], inserts: [old_rows], () => {
+    show = Show { id: 1, designer: hire("Dee", "designer").client }
+    expect changes(show) == [(2, 300, 330, 30, 30)] and show.cue_times().is_empty()
+    expect refusal(show.patch("scenes/2", `{"starts":329}`)) == "handover_too_quick"
+    expect show.cue([(1, 1, 0, 100)]).status() == 204
+    expect show.patch("scenes/2", `{"starts":230}`).status() == 204
+    expect changes(show) == [(2, 200, 230, 30, 30)]
+  })
+}
+
+test "the cases that cues were asked for with, which go on from the example in README.md" {
+  with_server(() => {
+    Fitting { show, sue, ann, bo, fay, .. } = new_fitting()
+    (ball, duel) = (show.add_scene("Ball", 0, 300), show.add_scene("Duel", 400, 600))
+    (gown, coat) = (show.add_garment("Gown", 60, 90), show.add_garment("Coat", 10, 20))
+    expect show.assign([(ball, ann, gown), (duel, ann, coat)]).status() == 204
+
+    // Leaving early and coming on late make time for a change.
+    expect refusal(show.patch("scenes/{duel}", `{"starts":300}`)) == "change_too_quick"
+    expect show.cue([(ball, ann, 0, 70), (duel, ann, 15, 0)]).status() == 204
+    expect show.patch("scenes/{duel}", `{"starts":300}`).status() == 204
+    expect changes(show) == [(ann, 230, 315, 85, 80)] and show.spares() == [5]
+    expect show.get("quick-changes").text_at("items.0.kind") == "costume_change"
+    expect show.get("quick-changes").int_at("items.0.from.scene.ends") == 300
+
+    // Only the result of a request is checked.
+    expect refusal(show.cue([], clear: [(duel, ann)])) == "change_too_quick"
+    expect show.cue_times() == [(ball, ann, 0, 230), (duel, ann, 315, 600)]
+    expect show.cue([(ball, ann, 0, 80)], clear: [(duel, ann)]).status() == 204
+    expect changes(show) == [(ann, 220, 300, 80, 80)]
+
+    // A cue follows its scene, so long as it leaves time on stage.
+    expect refusal(show.patch("scenes/{ball}", `{"ends":80}`)) == "no_time_on_stage"
+    expect refusal(show.cue([(duel, ann, 200, 100)])) == "no_time_on_stage"
+    expect show.patch("scenes/{ball}", `{"ends":290}`).status() == 204
+    expect show.cue_times() == [(ball, ann, 0, 210)] and show.spares() == [10]
+
+    // A garment passes between actors within a scene.
+    (ann_leaves, lent) = ([(duel, ann, 0, 260)][..], [(duel, bo, coat)])
+    expect refusal(show.cue(ann_leaves + [(duel, bo, 39, 0)], add: lent)) == "garment_on_two_actors"
+    expect refusal(show.cue(ann_leaves + [(duel, bo, 69, 0)], add: lent)) == "handover_too_quick"
+    expect show.cue(ann_leaves + [(duel, bo, 70, 0)], add: lent).status() == 204
+    expect changes(show) == [(ann, 210, 300, 90, 80), (bo, 340, 370, 30, 30)]
+    fields = ["kind", "put_on.0.name", "from.actor.name", "from.scene.name", "to.scene.name"]
+    expect fields.map(field => show.get("quick-changes").text_at("items.1.{field}"))
+      == ["handover", "Coat", "Ann", "Duel", "Duel"]
+
+    // An actor is in two scenes that overlap, and first in the one that starts later.
+    (ghost, cloak) = (show.add_scene("Ghost", 310, 345), show.add_garment("Cloak", 5, 5))
+    expect show.assign([(ghost, bo, cloak)]).status() == 204
+    so_far = changes(show)
+    expect so_far == [(ann, 210, 300, 90, 80), (bo, 340, 370, 30, 30), (bo, 345, 370, 25, 25)]
+    expect refusal(show.cue([(ghost, ann, 0, 0)])) == "actor_in_two_scenes"
+
+    // A cue puts an actor on stage with no garment.
+    (cy, hat) = (show.add_actor("Cy"), show.add_garment("Hat", 10, 20))
+    hats = [(ball, cy, hat), (duel, cy, hat)]
+    expect show.cue([(duel, cy, 65, 0)], add: hats).status() == 204 and changes(show) == so_far
+    bare = json.object().put("scene_id", ghost).put("actor_id", cy).finish()
+    expect show.patch("assignments", "\{\"set_cues\":[{bare}]}").status() == 204
+    expect changes(show).filter(change => change.0 == cy)
+      == [(cy, 290, 310, 20, 10), (cy, 345, 365, 20, 20)]
+    expect refusal(show.patch("garments/{hat}", `{"put_on_seconds":21}`)) == "change_too_quick"
+
+    // Cues go with a scene, and stay without their assignments.
+    expect show.delete("scenes/{ghost}").status() == 204
+    expect show.assign([], remove: hats).status() == 204
+    fays = Show { id: show.id, designer: fay.client }
+    four = [(ball, ann, 0, 210), (duel, ann, 300, 340), (duel, bo, 370, 600), (duel, cy, 365, 600)]
+    expect fays.cue_times() == four and fays.cue_times("?actor_id={ann}") == four[..2]
+
+    // None of these changes anything.
+    expect show.cue([(duel, cy, -1, 0)]).status() == 400
+    expect show.cue([(duel, cy, 1, 0), (duel, cy, 2, 0)]).status() == 400
+    expect show.cue([(duel, 99, 0, 0)]).status() == 404
+    expect Show { id: show.id, designer: sue }.cue([(duel, cy, 1, 0)]).status() == 403
+    expect show.cue([], clear: [(ball, bo)]).status() == 204
+    expect fays.cue_times() == four
   })
 }

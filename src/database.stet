@@ -151,5 +151,23 @@ pub Migrations is db.Schema {
             references scene (id, production_id, starts, ends) on update cascade on delete cascade)
         """,
     ).block_rollback(),
+    // An assignment has a copy of its cue too, so that the constraint goes by the actor's own
+    // times. `greatest` lets an edit that leaves no time on stage get as far as the server's
+    // refusal.
+    db.step(
+      "wear_from_entrance_to_exit",
+      """
+        alter table assignment
+          add enters_late_seconds integer not null default 0,
+          add exits_early_seconds integer not null default 0,
+          drop constraint worn_once_at_a_time,
+          add constraint worn_once_at_a_time exclude using gist (
+            int8range(garment_id, garment_id, '[]') with &&,
+            int4range(
+              starts + enters_late_seconds,
+              greatest(starts + enters_late_seconds, ends - exits_early_seconds)) with &&
+          ) deferrable initially deferred
+        """,
+    ).block_rollback(),
   ]
 }

@@ -1,5 +1,6 @@
 #!/bin/sh
-# Runs test/largest_plans.py with all of its plans, on a new database. That takes over a minute.
+# Runs the scripts for the largest plans with all that they have, each on a new database. That takes
+# a few minutes.
 set -eu
 cd "$(dirname "$0")/.."
 project=$PWD
@@ -9,5 +10,7 @@ scratch=$(mktemp -d)
 trap 'rm -rf "$scratch"' EXIT
 cd "$scratch"
 unset DATABASE_URL
-DATA=$scratch/data PROGRAM=$project/tmp/main PORT=${PORT:-8091} \
-  "$project/kit/bin/with-database" python3 -B "$project/test/largest_plans.py" --all
+for script in largest_plans most_cues; do
+  DATA=$scratch/$script PROGRAM=$project/tmp/main PORT=${PORT:-8091} \
+    "$project/kit/bin/with-database" python3 -B "$project/test/$script.py" --all
+done

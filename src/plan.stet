@@ -9,6 +9,7 @@ import ./timing { Appearance, Change, Garment, Seconds }
 
 // These bound the work of checking a plan. A large musical has about 15,000 assignments.
 const max_assignments = 50_000
+const max_cues = 50_000
 const max_garments_in_costume = 100
 
 // Makes an edit while the production is locked, so that designers take turns. It fails with 409 if
@@ -157,7 +158,9 @@ proof fn same_sizes(parts: [Part], runs: [[Line]]) {
 }
 
 spec fn is_within_limits(parts: [Part]) -> Bool {
-  count_assignments(parts) <= 50_000 and every part in parts { part.garments.size <= 100 }
+  count_assignments(parts) <= 50_000
+    and parts.count(part => part.times.has_cue) <= 50_000
+    and every part in parts { part.garments.size <= 100 }
 }
 
 fn check_size(parts: [Part]) {
@@ -165,6 +168,10 @@ fn check_size(parts: [Part]) {
 
   if parts.sum(part => part.garments.size) > max_assignments {
     fail error.conflict("a production can have {max_assignments} assignments", code: "too_large")
+  }
+
+  if parts.count(part => part.times.has_cue) > max_cues {
+    fail error.conflict("a production can have {max_cues} cues", code: "too_large")
   }
 
   if parts.any(part => part.garments.size > max_garments_in_costume) {

@@ -146,6 +146,14 @@ test "a plan may reach its limits but not pass them" {
   expect check_size([costume_of(101)]) fails error.Error { status: 409, .. }
 }
 
+test "a plan may reach its limit on cues but not pass it" {
+  var cued = costume_of(0)
+  cued.times.has_cue = true
+  full = List.filled(50_000, cued) + [costume_of(1)]
+  check_size(full)
+  expect check_size(full + [cued]) fails error.Error { status: 409, .. }
+}
+
 // ## Designers who save at once
 
 fn with_second_designer(show: Show) -> List<Show> {

@@ -46,15 +46,24 @@ def assignment(scene, actor, garment):
     return {"scene_id": scene, "actor_id": actor, "garment_id": garment}
 
 
+def cue(scene, actor, late=0, early=0):
+    return {"scene_id": scene, "actor_id": actor, "enters_late_seconds": late, "exits_early_seconds": early}
+
+
+def run_sql(statements):
+    """Returns the words that psql prints."""
+    command = ["psql", os.environ["DATABASE_URL"], "-qAtc", statements]
+    return subprocess.run(command, check=True, stdout=subprocess.PIPE, text=True).stdout.split()
+
+
 def freeze_statistics():
     """Has Postgres study the tables as they are, and plan its statements by that from now on.
 
     Left to itself, it only looks again once a tenth of a table has changed. So after a few seasons
     it knows nothing of a new production, and expects it to have one row in each table.
     """
-    for table in ["actor", "scene", "garment", "assignment"]:
-        statements = f"alter table {table} set (autovacuum_enabled = off); analyze {table}"
-        subprocess.run(["psql", os.environ["DATABASE_URL"], "-qc", statements], check=True)
+    for table in ["actor", "scene", "garment", "assignment", "cue"]:
+        run_sql(f"alter table {table} set (autovacuum_enabled = off); analyze {table}")
 
 
 @contextlib.contextmanager

@@ -193,6 +193,40 @@ test "of several edits that each use the last spare second, only one is saved" {
   })
 }
 
+test "of several edits that each take an actor's last spare second on stage, only one is saved" {
+  with_server(() => {
+    Stage { show, ball, ann, .. } = set_stage()
+    dan = with_second_designer(show)[1].designer
+    expect show.cue([(ball, ann, 200, 98)]).status() == 204
+
+    later = `{"set_cues":[{"scene_id":1,"actor_id":1,"enters_late_seconds":299}]}`
+    edits = [
+      show.designer.new_request("PATCH", show.path("scenes/{ball}"), `{"ends":299}`),
+      dan.new_request("PATCH", show.path("scenes/{ball}"), `{"starts":1}`),
+      dan.new_request("PATCH", show.path("assignments"), later),
+    ]
+
+    statuses = simulate(only: [], () => tasks.map_index(3, i => edits[i].send().status()))
+    expect statuses.sorted() == [204, 409, 409]
+    expect show.cue_times().map(cue => cue.3 - cue.2) == [1]
+  })
+}
+
+test "when two designers move the two ends of a handover at once, only one does" {
+  with_server(() => {
+    Stage { show, ball, ann, bo, coat, .. } = set_stage()
+    desks = with_second_designer(show)
+    worn = [(ball, ann, coat), (ball, bo, coat)]
+    expect show.cue([(ball, ann, 0, 200), (ball, bo, 200, 0)], add: worn).status() == 204
+
+    // Together, these would have the coat on both from 140 to 160.
+    edits = [(ball, ann, 0, 140), (ball, bo, 140, 0)]
+    replies = simulate(only: [], () => tasks.map_index(2, i => desks[i].cue([edits[i]])))
+    expect replies.map(reply => reply.status()).sorted() == [204, 409]
+    expect replies.any(reply => reply.contains("garment_on_two_actors")) and show.spares() == [10]
+  })
+}
+
 test "whatever fails, two clashing edits aren't both saved, and neither is half saved" {
   set_time_limit(5m)
   with_server(() => {
@@ -222,14 +256,36 @@ type Action =
   | recast(scene: OneOfThree, wearers: [OneOfThree; 3])
   | move_scene(scene: OneOfThree, starts: Tick)
   | retime(garment: OneOfThree, take_off: OneOfThree, put_on: OneOfThree)
+  | resize_scene(scene: OneOfThree, extra_length: Tick)
+  | set_cue(scene: OneOfThree, actor: OneOfThree, late: OneOfThree, early: OneOfThree)
+  | clear_cue(scene: OneOfThree, actor: OneOfThree)
+  | pass_within(scene: OneOfThree, giver: OneOfThree, garment: OneOfThree, gap: OneOfThree)
 
 type Actions = List<Action> where it.size <= 20
 
-// Each scene lasts 2 s. A row's id is one more than its position here.
+// A row's id is one more than its position here.
 data Model {
   starts: [Tick; 3] = [0, 4, 9],
+  lengths: [Int; 3] = [2; 3],
   times: [(OneOfThree, OneOfThree); 3] = [(1, 1); 3],
   worn: List<harness.Worn> = [],
+  cues: List<harness.Cued> = [],
+}
+
+fn Model.clear_cue(edit self, scene_id: Int, actor_id: Int) {
+  @cues.retain(cue => (cue.0, cue.1) != (scene_id, actor_id))
+}
+
+fn Model.set_cue(edit self, cue: harness.Cued) {
+  @clear_cue(cue.0, cue.1)
+  @cues.push(cue)
+}
+
+fn Model.cue_times(self) -> List<(Int, Int, Int, Int)> {
+  @cues.sorted().map(((scene_id, actor_id, late, early)) => {
+    (starts, length) = (@starts[scene_id - 1], @lengths[scene_id - 1])
+    (scene_id, actor_id, starts + late, starts + length - early)
+  })
 }
 
 fn Model.appearances(self) -> List<Appearance> {
@@ -242,14 +298,10 @@ fn Model.appearances(self) -> List<Appearance> {
         if @worn.has((scene + 1, actor_id, id)) { garments.push(Garment { id, take_off, put_on }) }
       }
 
-      if garments.is_empty() { continue }
-      found.push(Appearance {
-        actor_id,
-        scene_id: scene + 1,
-        enters: starts,
-        exits: starts + 2,
-        garments,
-      })
+      cue = @cue_times().first_where(one => (one.0, one.1) == (scene + 1, actor_id))
+      if garments.is_empty() and cue is none { continue }
+      (_, _, enters, exits) = cue else (0, 0, Int(starts), starts + @lengths[scene])
+      found.push(Appearance { actor_id, scene_id: scene + 1, enters, exits, garments })
     }
   }
 
@@ -274,13 +326,35 @@ fn take_action(show: Show, edit model: Model, action: Action) -> scenarios.Reply
     }
     :move_scene(scene, starts) => {
       model.starts[scene] = starts
-      body = json.object().put("starts", starts).put("ends", starts + 2)
+      body = json.object().put("starts", starts).put("ends", starts + model.lengths[scene])
       show.patch("scenes/{scene + 1}", body.finish())
     }
     :retime(garment, take_off, put_on) => {
       model.times[garment] = (take_off, put_on)
       body = json.object().put("take_off_seconds", take_off).put("put_on_seconds", put_on)
       show.patch("garments/{garment + 1}", body.finish())
+    }
+    :resize_scene(scene, extra_length) => {
+      model.lengths[scene] = 1 + extra_length
+      body = json.object().put("ends", model.starts[scene] + model.lengths[scene])
+      show.patch("scenes/{scene + 1}", body.finish())
+    }
+    :set_cue(scene, actor, late, early) => {
+      model.set_cue((scene + 1, actor + 1, late, early))
+      show.cue([(scene + 1, actor + 1, late, early)])
+    }
+    :clear_cue(scene, actor) => {
+      model.clear_cue(scene + 1, actor + 1)
+      show.cue([], clear: [(scene + 1, actor + 1)])
+    }
+    :pass_within(scene, giver, garment, gap) => {
+      // The giver is on for the scene's first second, and the next actor enters `gap` after that.
+      (id, from, to) = (scene + 1, giver + 1, (giver + 1) % 3 + 1)
+      cues: List<harness.Cued> = [(id, from, 0, model.lengths[scene] - 1), (id, to, 1 + gap, 0)]
+      added: List<harness.Worn> = [(id, from, garment + 1), (id, to, garment + 1)]
+      for cue in cues { model.set_cue(cue) }
+      for one in added { model.worn.push_unique(one) }
+      show.cue(cues, add: added)
     }
   }
 }
@@ -306,13 +380,18 @@ fn compare_with_model(actions: [Action]) -> List<Int> {
 
   for action in actions {
     var edited = copy model
-    status = take_action(show, edit edited, action).status()
-    has_time = rehearsal.rehearsed_spares(edited.appearances()).all(change => change.2 >= 0)
+    reply = take_action(show, edit edited, action)
+    status = reply.status()
+    is_on_stage = edited.cue_times().all(((_, _, enters, exits)) => enters < exits)
+    expect reply.contains("no_time_on_stage") == not is_on_stage
+    has_time =
+      is_on_stage and rehearsal.rehearsed_spares(edited.appearances()).all(change => change.2 >= 0)
     expect status == if has_time { 204 } else { 409 }
     if has_time { model = edited }
     statuses.push(status)
 
     expect show.assignments() == model.worn.sorted()
+    expect show.cue_times() == model.cue_times()
     expect show.spares().sorted() == model.reported_spares().sorted()
   }
 
@@ -340,5 +419,23 @@ test "one actor's handovers with two others wait for each other" {
       :move_scene(1, 4),
     ]
     expect compare_with_model(actions) == [204, 409, 204, 204, 409]
+  })
+}
+
+test "a handover within a scene holds up one to another scene, by the actors' own times" {
+  with_server(() => {
+    actions: List<Action> = [
+      :resize_scene(0, 7),
+      :pass_within(0, 0, 0, 1),
+      :pass_within(0, 0, 0, 2),  // Ann exits at 1, and Bo enters at 3.
+      :assign(0, 0, 1),
+      :assign(1, 2, 1),  // Cy enters at 4, and what he gets comes off Ann second.
+      :move_scene(1, 3),
+      :set_cue(1, 2, 1, 0),
+      :move_scene(1, 3),
+      :clear_cue(1, 2),
+      :resize_scene(0, 6),
+    ]
+    expect compare_with_model(actions) == [204, 409, 204, 204, 204, 409, 204, 204, 409, 409]
   })
 }

@@ -31,7 +31,8 @@ pub fn revise<R: Owned>(
     last appearances_of returned plan and rules.is_performable(plan)
   }
 
-  // An edit that could be made is only refused if the plan is too large or lacks time.
+  // An edit that could be made is only refused if the plan is too large or lacks time, whether on
+  // stage or for a change.
   claim every load(_, _) returned parts {
     succeeds
       == (is_within_limits(parts)
@@ -118,7 +119,7 @@ spec fn has_just(parts: [Part], lines: [Line]) -> Bool {
 }
 
 spec fn count_assignments(parts: [Part]) -> Int { parts.sum(part => part.garments.size) }
-spec fn count_worn(lines: [Line]) -> Int { lines.count(line => line.garment_id is not none) }
+spec fn count_worn(lines: [Line]) -> Int { lines.sum(line => Int(line.garment_id is not none)) }
 
 fn parts_of(lines: [Line]) -> List<Part> {
   claim has_just(result, lines)
@@ -127,11 +128,7 @@ fn parts_of(lines: [Line]) -> List<Part> {
   runs = lines.chunks_by(line => (line.scene_id, line.actor_id))
   parts = runs.map(run => {
     Line { actor_id, scene_id, times, .. } = run[0]
-    garments = run.filter_map(line => {
-      Garment { id: try line.garment_id, take_off: line.take_off, put_on: line.put_on }
-    })
-
-    Part { actor_id, scene_id, times, garments }
+    Part { actor_id, scene_id, times, garments: garments_of(run) }
   })
 
   // Each line is in a run, and each run's lines are in its part.
@@ -143,9 +140,27 @@ fn parts_of(lines: [Line]) -> List<Part> {
     every line in run { is_in(line, parts[i]) }
   }
 
-  prove count_assignments(parts) == count_worn(lines) by { same_sizes(parts, runs) }
+  prove count_assignments(parts) == count_worn(lines) by {
+    same_sizes(parts, runs)
+    sum_by_pieces(lines, runs, line => Int(line.garment_id is not none))
+  }
 
   parts
+}
+
+fn garments_of(lines: [Line]) -> List<Garment> {
+  claim result.size == count_worn(lines)
+  claim every garment in result {
+    any line in lines { assigns(line, garment) }
+  }
+
+  claim every line in lines {
+    line.garment_id is none or any garment in result { assigns(line, garment) }
+  }
+
+  lines.filter_map(line => {
+    Garment { id: try line.garment_id, take_off: line.take_off, put_on: line.put_on }
+  })
 }
 
 proof fn same_sizes(parts: [Part], runs: [[Line]]) {
@@ -179,8 +194,32 @@ fn check_size(parts: [Part]) {
   }
 }
 
+// The appearance is this part's, and is as late and as early as its cue says.
+spec fn follows_cue(appearance: Appearance, part: Part) -> Bool {
+  (appearance.actor_id, appearance.scene_id) == (part.actor_id, part.scene_id)
+    and appearance.garments == part.garments
+    and appearance.enters - part.times.starts == part.times.late
+    and part.times.ends - appearance.exits == part.times.early
+}
+
+spec fn has_time_on_stage(times: Times) -> Bool {
+  times.late + times.early + 1 <= times.ends - times.starts
+}
+
 // Works out each part's entrance and exit. It fails with 409 if one has no time between them.
 pub fn appearances_of(parts: [Part]) -> List<Appearance> {
+  claim succeeds == every part in parts { has_time_on_stage(part.times) }
+  claim if succeeds {
+    result.size == parts.size and every i, part in parts { follows_cue(result[i], part) }
+  }
+
+  // Nobody is on stage outside their scene, or exits before they've entered.
+  claim if succeeds {
+    every i, part in parts {
+      part.times.starts <= result[i].enters < result[i].exits <= part.times.ends
+    }
+  }
+
   parts.map(part => {
     Part { actor_id, scene_id, times, garments } = part
     (enters, exits) = (times.starts + times.late, times.ends - times.early)

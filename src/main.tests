@@ -14,7 +14,7 @@ fn stage_quick_changes(show: Show, ann: Int, bo: Int) {
   (ball, duel) = (show.add_scene("Ball", 0, 300), show.add_scene("Duel", 330, 600))
   (coat, hat) = (show.add_garment("Coat", 10, 20), show.add_garment("Hat", 2, 3))
   expect show.assign([(ball, ann, coat), (duel, ann, hat), (duel, bo, coat)]).status() == 204
-  expect show.cue([(ball, ann, 5, 0)]).status() == 204
+  expect show.cue([(ball, ann, 5, 0), (duel, bo, 0, 5)]).status() == 204
 }
 
 test "no reply to anyone else depends on an actor's measurements or notes" {
@@ -74,6 +74,11 @@ fn set_up_department(_name: Str) -> Customer {
   stage_quick_changes(show, ann, bo)
   expect fit(fay.client, ann, "natural-waist", 713).status() == 201
   (dee, fitter) = (show.designer, fay.client)
+  for list in ["/actors", show.path("scenes"), show.path("garments"), show.path("cues")] {
+    next = dee.get("{list}?limit=1").text_at("next")
+    expect dee.get("{list}?after={next}").status() == 200
+  }
+
   Customer {
     people: [dee, sue, fitter, admin()],
     never_changes: [

@@ -1,7 +1,9 @@
 # Notes
 
 ## Open questions about the spec
-None. The earlier ones are at the end, as the owner decided them.
+- **Should a garment's list have the notes of actors whom the caller doesn't fit?** The ticket asks for its notes "across the actors it has been fitted on", but rule 5 keeps an actor's notes, and how many there are, from any other fitter. So the list and its `total` only cover the caller's own actors, with no sign that there are others. A fitter can therefore still miss a note on a shared garment, unless a supervisor makes them a fitter of each actor it was fitted on. Even showing that there are more would need an exception to rule 5.
+
+The earlier ones are at the end, as the owner decided them.
 
 ## Rules that must always hold
 Every rule about time goes by the actors' own entrances and exits.
@@ -15,6 +17,8 @@ Every rule about time goes by the actors' own entrances and exits.
 7. The quick-change report, over all its pages, has each quick change once, and gives the right time to spare for each.
 8. A retry under the same `Idempotency-Key` never undoes what was saved after the first try, unless it asks for a new token.
 9. An actor's entrance and exit lie within their scene, with the entrance first, whatever is edited afterward.
+10. A note is listed only under the garment that it's about, and reads just as it does in its actor's list.
+11. If nothing is edited between the pages of a garment's notes, they give no note twice, and their items add up to `total`.
 
 ## Other rules
 - A garment that an actor wears in two scenes running stays on and takes no time, unless someone else wears it in between.
@@ -26,6 +30,7 @@ Every rule about time goes by the actors' own entrances and exits.
 - An edit with several faults gets `too_large` first, then `no_time_on_stage`, and then the other refusals about time.
 - A cue whose numbers are both 0 is kept and listed, and counts toward the limit.
 - Fitting notes are as private as measurements, since they often quote one. Any of the actor's current fitters may delete a note, and a note stays when its garment is cut.
+- Any fitter may ask for a garment's notes, and gets those of the actors whom they now fit, whoever wrote them. If there are none of those, the reply is the same as for a garment with no notes. Another role gets 403 whether or not the garment exists.
 - Each actor's notes are numbered from 1, so an id says nothing of another actor's. A deleted note's id isn't used again. Notes from when all actors shared one numbering keep their ids, and their actor's go on from there.
 - Once a supervisor has been told that a fitter is off an actor, no write of that fitter's is saved. A read that had already begun may still be answered, with what was there when it began.
 

@@ -99,7 +99,22 @@ pub Supervisor is verbs.Caller<Text> {
   }
 }
 
-// A current fitter of the actor in the path. This is the only key to that actor's private rows.
+pub check Fitter { pub readonly member: Member }
+
+pub Fitter is verbs.Caller<Text> {
+  checks = ["member", "fitter"]
+  fn admit(take by: SignedIn<Text>, _given: (), edit _tx: NoDatabase) -> Fitter {
+    claim if succeeds {
+      by.role == Int(Role.fitter) and by.id.to_int() == some(result.member.id)
+    }
+
+    member = member_of(by)
+    if member.role != :fitter { fail error.forbidden("only a fitter may do that") }
+    Fitter { member }
+  }
+}
+
+// A current fitter of the actor in the path. This is the key to that actor's private rows.
 pub check AssignedFitter { pub readonly member: Member, pub readonly actor_id: Int }
 
 data ActorInPath { actor: Int }
@@ -226,6 +241,18 @@ FittingNotes is tables.Shared {
 
 pub fn fitting_notes(fitter: AssignedFitter) -> sql.Rows<FittingNotes> {
   FittingNotes.rows().where("actor_id = {fitter.actor_id}").read_only()
+}
+
+// The notes of every actor whom this fitter now fits. A statement that reads or counts them checks
+// that for itself.
+pub fn notes_of_own_actors(fitter: Fitter) -> sql.Rows<FittingNotes> {
+  FittingNotes.rows()
+    .where("""
+      actor_id in (
+        select actor_fitter.actor_id from {ActorFitters.rows()}
+        where actor_fitter.fitter_id = {fitter.member.id})
+      """)
+    .read_only()
 }
 
 pub fn fitting_notes_to_edit(

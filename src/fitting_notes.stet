@@ -1,12 +1,14 @@
 // What fitters write about adjusting an actor's clothes. A note such as "take the waist in to 71
 // cm" gives a measurement away, so notes are just as private.
+import error
 import format
 import json { Json }
 import sql { Row }
 import server/db { Page, Tx }
 import server/http { Created }
+import server/row
 import server/verbs { Verbs }
-import ./access { AssignedFitter }
+import ./access { AssignedFitter, Fitter }
 import ./wire { Added, Paging }
 
 pub fn add_routes(edit router: http.Router<Text>) {
@@ -15,6 +17,7 @@ pub fn add_routes(edit router: http.Router<Text>) {
     group.query("GET /actors/:actor/notes", list_notes)
     group.change("POST /actors/:actor/notes", add_note)
     group.change("DELETE /actors/:actor/notes/:id", delete_note)
+    group.query("GET /productions/:production/garments/:id/notes", list_garment_notes)
   })
 }
 
@@ -27,6 +30,41 @@ Note is Json { writes_null = true }
 
 fn list_notes(fitter: AssignedFitter, edit tx: Tx, paging: Paging) -> Page<Note> {
   tx.page<Note>(access.fitting_notes(fitter), "id", paging.page())
+}
+
+data NoteAndActor is Row { note: Note, actor_id: Int, actor_name: Text }
+
+data Actor { id: Int, name: Text }
+data GarmentNote { note: format.Flat<Note>, actor: Actor }
+data GarmentNotes is Json { items: List<GarmentNote>, next: Text?, total: Int }
+
+// Other fitters' actors are left out of the total too, since how many notes they have is private.
+fn list_garment_notes(
+  fitter: Fitter,
+  edit tx: Tx,
+  production: Int,
+  id: Int,
+  paging: Paging,
+) -> GarmentNotes {
+  view = access.view_production(edit tx, fitter.member, production)
+  _ = error.found(tx.one<Int>("select id from {access.garments(view)} where id = {id}"))
+
+  notes = access.notes_of_own_actors(fitter).where("garment_id = {id}")
+  rows: sql.Rows<NoteAndActor> = """
+    select fitting_note.id, garment_id, text, written_by, written_at, actor_id, actor.name as actor_name
+    from {notes} join {access.actors(fitter.member)} on actor.id = actor_id
+    """
+  page = tx.page<NoteAndActor>(rows, "actor_id, id", paging.page())
+  GarmentNotes {
+    items: page.items.map(one => {
+      GarmentNote {
+        note: format.Flat(one.note),
+        actor: Actor { id: one.actor_id, name: one.actor_name },
+      }
+    }),
+    next: page.next,
+    total: row.required(tx.one<Int>("select count(*) from {notes}")),
+  }
 }
 
 data NewNote is Json { garment_id: Int? = none, text: Words }

@@ -1,11 +1,12 @@
+import json
 import keys
 import tasks
 import server/db { Schema }
-import server/scenarios
+import server/scenarios { Reply, TestClient, anonymous }
 import server/test_db
 import ./database
 import ./harness {
-  Fitting, admin, assign_fitters, fake_keys, hire, new_fitting, run_server, send_behind,
+  Fitting, admin, assign_fitters, fake_keys, hire, new_fitting, new_show, run_server, send_behind,
   with_server,
 }
 import ./main
@@ -120,5 +121,111 @@ test "notes from before they were numbered by actor keep their ids"
     expect fay.client.post("/actors/1/notes", `{"text":"Waist"}`).int_at("id") == 4
     listed = fay.client.get("/actors/1/notes")
     expect [0, 1, 2].map(i => listed.int_at("items.{i}.id")) == [1, 3, 4]
+  })
+}
+
+// ## A garment's notes
+
+fn write_note(fitter: TestClient, actor: Int, garment: Int?, text: Str) -> Int {
+  body = json.object().put("garment_id", garment).put("text", text)
+  fitter.post("/actors/{actor}/notes", body.finish()).int_at("id")
+}
+
+// Returns each note's actor and id, and the total.
+fn summary(page: Reply) -> (List<(Int, Int)>, Int) {
+  expect page.status() == 200
+  listed = json.parse(page.body)
+  ids = listed.at("items")
+    .items()
+    .map(note => (note.at("actor").at("id").int(), note.at("id").int()))
+  (ids, page.int_at("total"))
+}
+
+test "a fitter looks notes up by garment" {
+  with_server(() => {
+    // This is where README.md's example ends.
+    (show, sue, fay) = (new_show(), hire("Sue", "supervisor").client, hire("Fay", "fitter").client)
+    (dee, ann) = (show.designer, show.add_actor("Ann"))
+    (ball, duel) = (show.add_scene("Ball", 0, 300), show.add_scene("Duel", 350, 600))
+    (gown, coat) = (show.add_garment("Gown", 60, 90), show.add_garment("Coat", 10, 20))
+    expect show.cue([(ball, ann, 0, 30)], add: [(ball, ann, gown), (duel, ann, coat)]).status()
+      == 204
+
+    bo = show.add_actor("Bo")
+    for actor in [ann, bo] { expect assign_fitters(sue, actor, [3]).status() == 204 }
+    (gowns, coats) = ("/productions/1/garments/1/notes", "/productions/1/garments/2/notes")
+    expect summary(fay.get(coats)) == ([], 0)
+
+    _ = write_note(fay, bo, coat, "Shorten the sleeves")
+    _ = write_note(fay, ann, gown, "Raise the hem")
+    _ = write_note(fay, ann, coat, "Swap the buttons for snaps")
+    _ = write_note(fay, ann, none, "No wool")
+    _ = write_note(fay, ann, coat, "Line the collar")
+    expect summary(fay.get(coats)) == ([(ann, 2), (ann, 4), (bo, 1)], 3)
+    expect summary(fay.get(gowns)) == ([(ann, 1)], 1)
+    sleeves = json.object()
+      .put("id", 1)
+      .put("garment_id", 2)
+      .put("text", "Shorten the sleeves")
+      .put("written_by", 3)
+      .put("written_at", fay.get("/actors/{bo}/notes").text_at("items.0.written_at"))
+      .object("actor", json.object().put("id", 2).put("name", "Bo"))
+    expect fay.get(coats).json_at("items.2") == sleeves.finish()
+
+    first = fay.get("{coats}?limit=2")
+    second = fay.get("{coats}?limit=2&after={first.text_at("next")}")
+    expect summary(first) == ([(ann, 2), (ann, 4)], 3)
+    expect summary(second) == ([(bo, 1)], 3) and not second.body.contains(`"next"`)
+
+    expect fay.delete("/actors/{ann}/notes/2").status() == 204
+    expect dee.patch("/actors/{bo}", `{"name":"Beau"}`).status() == 204
+    renamed = fay.get(coats)
+    expect summary(renamed) == ([(ann, 4), (bo, 1)], 2)
+    expect renamed.text_at("items.1.actor.name") == "Beau"
+
+    for outsider in [dee, sue, admin()] {
+      expect outsider.get(coats).status() == 403
+      expect outsider.get("/productions/1/garments/99/notes").status() == 403
+    }
+
+    expect anonymous().get(coats).status() == 401
+
+    expect dee.post("/productions", `{"name":"Macbeth"}`).int_at("id") == 2
+    expect show.delete("garments/{gown}").status() == 204
+    for (production, garment) in [(2, coat), (99, coat), (1, 99), (1, gown)] {
+      expect fay.get("/productions/{production}/garments/{garment}/notes").status() == 404
+    }
+
+    anns = fay.get("/actors/{ann}/notes")
+    expect anns.text_at("items.0.text") == "Raise the hem"
+    expect anns.json_at("items.0.garment_id") == "null"
+    expect fay.get(coats).body == renamed.body
+  })
+}
+
+test "a garment's list and its total only cover the actors whom the caller now fits" {
+  with_server(() => {
+    Fitting { show, sue, ann, bo, fay, fin } = new_fitting()
+    coat = show.add_garment("Coat", 10, 20)
+    path = show.path("garments/{coat}/notes")
+    without_notes = fay.client.get(path).body
+    for text in ["Waist 71 cm", "Hem"] { _ = write_note(fay.client, ann, coat, text) }
+    _ = write_note(fin.client, bo, coat, "Chest 104 cm")
+    expect summary(fay.client.get(path)) == ([(ann, 1), (ann, 2)], 2)
+    expect summary(fin.client.get(path)) == ([(bo, 1)], 1)
+
+    // A `next` would give away that there's another note.
+    expect fay.client.get("{path}?limit=2").body == fay.client.get(path).body
+
+    // Fay loses even the notes that she wrote, and the rest of a list that she had begun.
+    next = fay.client.get("{path}?limit=1").text_at("next")
+    expect assign_fitters(sue, ann, [fin.id]).status() == 204
+    expect fay.client.get(path).body == without_notes
+    expect fay.client.get("{path}?after={next}").body == without_notes
+    expect summary(fin.client.get(path)) == ([(ann, 1), (ann, 2), (bo, 1)], 3)
+
+    // She needn't be the responsible fitter, and a note isn't repeated for each of its fitters.
+    expect assign_fitters(sue, bo, [fin.id, fay.id]).status() == 204
+    expect summary(fay.client.get(path)) == ([(bo, 1)], 1)
   })
 }

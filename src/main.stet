@@ -39,14 +39,15 @@ claim before Db.commit(_) inside db.change, db.Database.migrate {
 // Permission to edit a plan only comes with that check.
 claim never uses access.lock_production except [plan.revise]
 
-// An actor's private rows are only read for a fitter who passed the check for that actor in the
-// same transaction.
+// An actor's own lists are only read for a fitter who passed the check for that actor in the same
+// transaction. A garment's list spans actors, so `notes_of_own_actors` has that check in its SQL.
 claim before access.measurements(fitter) inside db.snapshot { access.was_checked(fitter) }
 claim before access.fitting_notes(fitter) inside db.snapshot { access.was_checked(fitter) }
 
 // Nothing else reaches those rows, such as a report or a refusal.
 claim never uses access.measurements except [measurements.list_measurements]
 claim never uses access.fitting_notes except [fitting_notes.list_notes]
+claim never uses access.notes_of_own_actors except [fitting_notes.list_garment_notes]
 
 claim never uses access.measurements_to_edit except [
   measurements.set_measurement,

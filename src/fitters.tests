@@ -59,12 +59,13 @@ test "of lists that are saved at once, one is kept whole" {
 
 // ## A fitter who is working while they're taken off the actor
 
-// Fay has measured Ann, and written a note.
+// Fay has measured Ann, and written a note about a coat.
 fn fitting_under_way() -> Fitting {
   fitting = new_fitting()
   fay = fitting.fay.client
+  _ = fitting.show.add_garment("Coat", 10, 20)
   expect fay.put("/actors/1/measurements/waist", `{"millimeters":713}`).status() == 204
-  expect fay.post("/actors/1/notes", `{"text":"Waist 713"}`).status() == 201
+  expect fay.post("/actors/1/notes", `{"garment_id":1,"text":"Waist 713"}`).status() == 201
   _ = tasks.map_index(8, _ => fay.get("/actors"))  // This opens more connections.
   fitting
 }
@@ -124,7 +125,11 @@ test "the supervisor isn't answered until a write that's under way has been save
 
 test "a read that was let in shows nothing that's saved after the fitter is taken off"
     with Keys, keys.KeyChecks = fake_keys() {
-  path = each("/actors/1/measurements", "/actors/1/notes")
+  (path, later_status) = each(
+    ("/actors/1/measurements", 403),
+    ("/actors/1/notes", 403),
+    ("/productions/1/garments/1/notes", 200),
+  )
   run_server(() => {
     Fitting { sue, fay, .. } = fitting_under_way()
     before = fay.client.get(path).body
@@ -140,6 +145,8 @@ test "a read that was let in shows nothing that's saved after the fitter is take
 
     expect not removal.was_held_up and removal.reply.status() == 204
     expect read.was_held_up and read.reply.body == before
-    expect fay.client.get(path).status() == 403
+    later = fay.client.get(path)
+    expect later.status() == later_status
+    if later_status == 200 { expect later.body == `{"items":[],"total":0}` }
   })
 }

@@ -229,3 +229,95 @@ test "a garment's list and its total only cover the actors whom the caller now f
     expect summary(fay.client.get(path)) == ([(bo, 1)], 1)
   })
 }
+
+test "a page agrees with its total, though notes are saved while it's being read" {
+  with_server(() => {
+    Fitting { show, sue, ann, fay, fin, .. } = new_fitting()
+    coat = show.add_garment("Coat", 10, 20)
+    expect assign_fitters(sue, ann, [fay.id, fin.id]).status() == 204
+    _ = tasks.map_index(8, _ => sue.get("/actors"))  // This opens more connections.
+    path = show.path("garments/{coat}/notes")
+    (pages, _) = simulate(
+      only: [],
+      () => tasks.all(
+        () => tasks.map_index(2, _ => summary(fay.client.get(path))),
+        () => tasks.map_index(2, _ => write_note(fin.client, ann, coat, "Hem")),
+      ),
+    )
+
+    expect pages.all(((ids, total)) => ids.size == total)
+    expect summary(fay.client.get(path)) == ([(ann, 1), (ann, 2)], 2)
+  })
+}
+
+// The id of one of two actors, or of one of two garments.
+type OneOrTwo = Int where 1 <= it <= 2
+type Few = Int where 1 <= it <= 3
+
+type Step =
+  | write(actor: OneOrTwo, garment: OneOrTwo?)
+  | delete(actor: OneOrTwo, note: Few)
+  | assign(actor: OneOrTwo, is_fays: Bool)
+
+// Returns each note as JSON, found as a fitter used to: by opening every actor's list in turn.
+fn look_through_actors(fitter: TestClient, garment: Int) -> List<Text> {
+  var found = List<Text>()
+  actors = json.parse(fitter.get("/actors").body)
+  for actor in actors.at("items").items() {
+    reply = fitter.get("/actors/{actor.at("id").int()}/notes")
+    if reply.status() == 403 { continue }
+    notes = json.parse(reply.body)
+    for note in notes.at("items").items() {
+      if note.at("garment_id").opt_int() != some(garment) { continue }
+      found.push(note.json().trim_suffix("}") + `,"actor":` + actor.json() + "}")
+    }
+  }
+
+  found
+}
+
+test "a garment's pages have just what the fitter would find in the actors' lists" (
+  steps: List<Step>,
+  limit: Few,
+) {
+  set_time_limit(120s)
+  with_server(() => {
+    Fitting { show, sue, ann, bo, fay, fin } = new_fitting()
+    garments = [show.add_garment("Gown", 60, 90), show.add_garment("Coat", 10, 20)]
+    expect assign_fitters(sue, ann, [fay.id, fin.id]).status() == 204
+    for actor in [bo, ann] {
+      for garment in garments { _ = write_note(fin.client, actor, garment, "Hem") }
+    }
+
+    for i, step in steps {
+      match step {
+        :write(actor, garment) =>
+          _ = write_note(fin.client, actor, garment, "Let out {i}\" à la taille")
+        :delete(actor, note) => _ = fin.client.delete("/actors/{actor}/notes/{note}")
+        :assign(actor, is_fays) => {
+          fitters: List<Int> = if is_fays { [fin.id, fay.id] } else { [fin.id] }
+          expect assign_fitters(sue, actor, fitters).status() == 204
+        }
+      }
+    }
+
+    for fitter in [fay.client, fin.client] {
+      for garment in garments {
+        path = show.path("garments/{garment}/notes?limit={limit}")
+        expect_pages(fitter, path, look_through_actors(fitter, garment))
+      }
+    }
+  })
+}
+
+fn expect_pages(fitter: TestClient, path: Str, expected: List<Text>) {
+  var listed = List<Text>(), after = ""
+  loop {
+    page = json.parse(fitter.get("{path}&after={after}").body)
+    for note in page.at("items").items() { listed.push(note.json()) }
+    expect page.at("total").int() == expected.size and listed.size <= expected.size
+    after = page.at("next").opt_text() else break
+  }
+
+  expect listed == expected
+}

@@ -57,7 +57,12 @@ test "nobody else can tell whether an actor has measurements or notes, or how ma
 
     // Bo's rows share their tables with Ann's, and his notes are about the same coat.
     for name in ["waist", "chest"] { expect fit(fin.client, bo, name, 900).status() == 201 }
-    worlds.also_get(["/actors/{bo}/notes?limit=1", "/actors/{bo}/measurements?limit=1"])
+    worlds.also_get([
+      "/actors/{bo}/notes?limit=1",
+      "/actors/{bo}/measurements?limit=1",
+      show.path("garments/1/notes"),
+      show.path("garments/1/notes?limit=1"),
+    ])
   })
 }
 

@@ -62,7 +62,7 @@ def freeze_statistics():
     Left to itself, it only looks again once a tenth of a table has changed. So after a few seasons
     it knows nothing of a new production, and expects it to have one row in each table.
     """
-    for table in ["actor", "scene", "garment", "assignment", "cue"]:
+    for table in ["actor", "scene", "garment", "assignment", "cue", "actor_fitter", "fitting_note"]:
         run_sql(f"alter table {table} set (autovacuum_enabled = off); analyze {table}")
 
 

@@ -33,3 +33,35 @@ All of this was on two copies of the built program that shared a database, and f
 - **`already_done` can mean "not saved".** A new measurement under a key that was used for another got that code, and wasn't saved. README.md warns of it.
 
 These were also seen, and are as the owner decided in NOTES.md: a handover is timed cautiously, a write that's under way outlasts its revoked token, a retried request for a token restores a revoked account, and a revoked fitter is still named as responsible.
+
+## 2027-01-07, of 52cd775
+
+The code is the same as in the review above, and its bug is still there.
+
+### Bugs
+**1. After an upgrade, a deleted note's id is used again.** This needs a database from before each actor's notes were numbered apart, so start with a build of 547dbf9. Add Ann, and make Fay her fitter.
+
+1. Fay adds the notes "Raise the hem" and "Mistake", which get the ids 1 and 2. She sends `DELETE /actors/1/notes/2`.
+2. Stop that build, and start today's on the same database.
+3. Fay adds the note "Let out the waist" for Ann.
+4. `DELETE /actors/1/notes/2` is sent again with no key, as from a list that was read before the first delete.
+
+*The right answer:* the new note gets an id above 2, and the second delete gets 404. NOTES.md says that "a deleted note's id isn't used again".
+
+*What it did:* the new note got the id 2. The second delete got 204, and "Let out the waist" was gone.
+
+This is minor. It takes that one upgrade, and an actor whose newest note was deleted before it. A retry under the first delete's `Idempotency-Key` got `already_done`, and deleted nothing.
+
+### What was tried
+These are things that the review above doesn't list. They found nothing else.
+- Upgrading 25 random productions from 547dbf9, with three copies starting at once. The assignments and reports were the same afterward, each plan could still be edited, and the old build wouldn't start again.
+- Cutting the connection to the database about 1,800 times, often at a commit. Each keyed scene and note was saved once, and no refused edit left an assignment or a cue. Each measurement's reply was true, or said that the write may have been done. The log had no note's words and no measurement's value.
+- 100,000 requests of 17 kinds from 16 callers on two servers, while tokens were replaced and fitters changed. There was no 5xx and no deadlock, and each assignment's copy of its cue was right at the end.
+- Paging measurements one at a time with long and odd names, odd `PATCH` bodies and query strings, two callers with one key, and retries after a token was replaced, a fitter taken off or an account given a new token.
+- Plans with 50,000 assignments in one scene, with one garment in 50,000 scenes, and with 50,000 garments and 50,000 scenes that had the longest names. Also refused edits that put one garment on 15,000 actors. Their scenes, garments and actors were loaded by SQL. The slowest request on any large plan, sent by itself, took about 6 s.
+- A database of 60 productions, with 900,000 assignments and 300,000 notes. An edit or a report took about 0.1 s. With 30 edits and 30 reports at once on a plan of the largest size, all were answered within about 10 s, and fitters' writes within about 1 s.
+
+### Gaps for the owner to decide
+- **A supervisor can put a fitter back without meaning to.** One supervisor read an actor's fitters, and another then took Fay off. The first added a fitter to the list they'd read, and saved it. Fay could read the measurements again, and neither supervisor was warned. The list can only be replaced whole, and `If-Match` is ignored.
+- **The list of scenes can skip one that's moved between pages.** With four scenes and `?limit=2`, the last was moved to the top of the show after page 1. Page 2 got 200, and neither page had that scene. The report warns of the like, but this list doesn't. It takes a small `limit`, or over 500 scenes.
+- **A misspelled filter is ignored.** `…/assignments?scene=1`, for `scene_id`, got 200 with every scene's assignments, and `?max_spare=5` got a change with 48 s to spare. A misspelled name in a body gets 400.

@@ -1,10 +1,11 @@
+import json
 import keys
 import tasks
-import server/scenarios { Call }
+import server/scenarios { Call, TestClient }
 import server/test_db
 import ./harness {
-  Fitting, assign_fitters, fake_keys, hire, new_fitting, new_show, run_server, send_behind,
-  with_server,
+  Example, Fitting, assign_fitters, fake_keys, hire, new_fitting, new_show, readme_example,
+  run_server, send_behind, with_server,
 }
 
 with scenarios
@@ -54,6 +55,36 @@ test "of lists that are saved at once, one is kept whole" {
 
     expect statuses == [204, 204, 204, 204]
     expect sue.get("/actors/{ann}/fitters").int_at("fitters.size") == 1
+  })
+}
+
+// ## Saving a list that was read earlier
+
+fn fitters_of_ann(reader: TestClient) -> List<Int> {
+  listed = json.parse(reader.get("/actors/1/fitters").body)
+  listed.at("fitters").items().map(fitter => fitter.at("id").int())
+}
+
+// Reads Ann's fitters, and returns a client that sends their tag.
+fn having_read(supervisor: TestClient) -> TestClient {
+  supervisor.with_header("if-match", supervisor.get("/actors/1/fitters").header("etag"))
+}
+
+test "a list that's out of date doesn't put back a fitter who was taken off" {
+  with_server(() => {
+    Example { sue, sam, fay, .. } = readme_example()
+    expect assign_fitters(sue, 1, [3, 4]).status() == 204
+    out_of_date = having_read(sue)
+    expect assign_fitters(sam, 1, [4]).status() == 204
+
+    refused = assign_fitters(out_of_date, 1, [3, 4, 5])
+    expect refused.status() == 412 and refused.text_at("code") == "fitters_changed"
+    expect fitters_of_ann(sue) == [4] and fay.get("/actors/1/measurements").status() == 403
+
+    expect assign_fitters(having_read(sue), 1, [4, 5]).status() == 204
+    expect fitters_of_ann(sue) == [4, 5]
+    expect assign_fitters(sue, 1, [3, 4]).status() == 204
+    expect fitters_of_ann(sue) == [3, 4]
   })
 }
 

@@ -142,6 +142,23 @@ pub fn new_fitting() -> Fitting {
   Fitting { show, sue, ann, bo, fay, fin }
 }
 
+// The end of the example in README.md, with three more people. Ann is actor 1, the Ball and the Duel
+// are scenes 1 and 2, and Fay, Gil and Hal are accounts 3, 4 and 5.
+pub data Example { show: Show, sue: TestClient, sam: TestClient, fay: TestClient, gil: TestClient }
+
+pub fn readme_example() -> Example {
+  (show, sue, fay) = (new_show(), hire("Sue", "supervisor").client, hire("Fay", "fitter").client)
+  ann = show.add_actor("Ann")
+  expect assign_fitters(sue, ann, [3]).status() == 204
+  (ball, duel) = (show.add_scene("Ball", 0, 300), show.add_scene("Duel", 350, 600))
+  (gown, coat) = (show.add_garment("Gown", 60, 90), show.add_garment("Coat", 10, 20))
+  expect show.cue([(ball, ann, 0, 30)], add: [(ball, ann, gown), (duel, ann, coat)]).status() == 204
+  expect fay.put("/actors/1/measurements/waist", `{"millimeters":710}`).status() == 204
+
+  (gil, _) = (hire("Gil", "fitter").client, hire("Hal", "fitter"))
+  Example { show, sue, sam: hire("Sam", "supervisor").client, fay, gil }
+}
+
 pub data Answer { reply: Reply, was_held_up: Bool }
 
 // Runs the statements in a transaction, which keeps its locks while two requests are sent in order.

@@ -88,6 +88,77 @@ test "a list that's out of date doesn't put back a fitter who was taken off" {
   })
 }
 
+type Who = Int where 0 <= it <= 1
+type Lineup = Int where 0 <= it <= 4
+type Step = reads(Who) | saves(Who, Lineup) | overwrites(Lineup)
+
+const lineups: List<List<Int>> = [[], [3], [3, 4], [4, 3], [3, 4, 5]]
+
+test "a list is saved just if the fitters and their order are as its supervisor read them" (
+  steps: List<Step>,
+) {
+  with_server(() => {
+    Example { sue, sam, .. } = readme_example()
+    supervisors = [sue, sam]
+    var current: List<Int> = [3]
+    var last_reads = supervisors.map(supervisor => (having_read(supervisor), copy current))
+    for step in steps {
+      match step {
+        :reads(who) => last_reads[who] = (having_read(supervisors[who]), current)
+        :saves(who, lineup) => {
+          (client, seen) = last_reads[who]
+          status = assign_fitters(client, 1, lineups[lineup]).status()
+          expect status == if seen == current { 204 } else { 412 }
+          if status == 204 { current = lineups[lineup] }
+        }
+        :overwrites(lineup) => {
+          expect assign_fitters(sam, 1, lineups[lineup]).status() == 204
+          current = lineups[lineup]
+        }
+      }
+
+      expect fitters_of_ann(sue) == current
+    }
+  })
+}
+
+test "of two supervisors who save what they read at once, the second is refused"
+    with Keys, keys.KeyChecks = fake_keys() {
+  start: List<Int> = each([], [3, 4])
+  run_server(() => {
+    Example { sue, sam, .. } = readme_example()
+    expect assign_fitters(sue, 1, start).status() == 204
+    _ = tasks.map_index(8, _ => sue.get("/actors"))  // This opens more connections.
+    (first, second) = send_behind(
+      ["lock table actor_fitter in share mode"],
+      having_read(sue).new_request("PUT", "/actors/1/fitters", `{"fitter_ids":[3]}`),
+      having_read(sam).new_request("PUT", "/actors/1/fitters", `{"fitter_ids":[4]}`),
+    )
+
+    expect first.was_held_up and first.reply.status() == 204
+    expect second.was_held_up and second.reply.status() == 412
+    expect fitters_of_ann(sue) == [3]
+  })
+}
+
+test "an If-Match that isn't the list's tag saves nothing" {
+  with_server(() => {
+    Example { sue, .. } = readme_example()
+    tag = sue.get("/actors/1/fitters").header("etag")
+    for wrong in ["", `""`, `"3"`, "W/{tag}", tag[..tag.size - 2]] {
+      expect assign_fitters(sue.with_header("if-match", wrong), 1, [4]).status() == 412
+    }
+
+    expect fitters_of_ann(sue) == [3]
+    expect assign_fitters(sue.with_header("if-match", tag), 99, [4]).status() == 404
+    expect assign_fitters(sue.with_header("if-match", `"other", ` + tag), 1, [4]).status() == 204
+    expect assign_fitters(sue.with_header("if-match", "*"), 1, [5]).status() == 204
+
+    // No other condition is heeded.
+    expect assign_fitters(sue.with_header("if-none-match", "*"), 1, [3]).status() == 204
+  })
+}
+
 // ## A fitter who is working while they're taken off the actor
 
 // Fay has measured Ann, and written a note about a coat.

@@ -19,6 +19,7 @@ Every rule about time goes by the actors' own entrances and exits.
 9. An actor's entrance and exit lie within their scene, with the entrance first, whatever is edited afterward.
 10. A note is listed only under the garment that it's about, and reads just as it does in its actor's list.
 11. If nothing is edited between the pages of a garment's notes, they give no note twice, and their items add up to `total`.
+12. Saving a list of fitters with `If-Match` never undoes a change made since it was read, even if two supervisors save at once.
 
 ## Other rules
 - A garment that an actor wears in two scenes running stays on and takes no time, unless someone else wears it in between.
@@ -32,6 +33,7 @@ Every rule about time goes by the actors' own entrances and exits.
 - Fitting notes are as private as measurements, since they often quote one. Any of the actor's current fitters may delete a note, and a note stays when its garment is cut.
 - Any fitter may ask for a garment's notes, and gets those of the actors whom they now fit, whoever wrote them. If there are none of those, the reply is the same as for a garment with no notes. Another role gets 403 whether or not the garment exists.
 - Each actor's notes are numbered from 1, so an id says nothing of another actor's. A deleted note's id isn't used again. Notes from when all actors shared one numbering keep their ids, and their actor's go on from there.
+- The `ETag` of an actor's fitters goes only by who they are and their order, so it matches again if a change is put back. `If-Match: *` matches any list.
 - Once a supervisor has been told that a fitter is off an actor, no write of that fitter's is saved. A read that had already begun may still be answered, with what was there when it began.
 
 ### Decided by the owner

@@ -145,7 +145,7 @@ test "an If-Match that isn't the list's tag saves nothing" {
   with_server(() => {
     Example { sue, .. } = readme_example()
     tag = sue.get("/actors/1/fitters").header("etag")
-    for wrong in ["", `""`, `"3"`, "W/{tag}", tag[..tag.size - 2]] {
+    for wrong in [" ", `""`, `"3"`, "W/{tag}", tag[..tag.size - 2]] {
       expect assign_fitters(sue.with_header("if-match", wrong), 1, [4]).status() == 412
     }
 

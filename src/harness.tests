@@ -153,10 +153,20 @@ pub fn readme_example() -> Example {
   (ball, duel) = (show.add_scene("Ball", 0, 300), show.add_scene("Duel", 350, 600))
   (gown, coat) = (show.add_garment("Gown", 60, 90), show.add_garment("Coat", 10, 20))
   expect show.cue([(ball, ann, 0, 30)], add: [(ball, ann, gown), (duel, ann, coat)]).status() == 204
-  expect fay.put("/actors/1/measurements/waist", `{"millimeters":710}`).status() == 204
+  expect measure(fay, "waist", 710).status() == 204
 
   (gil, _) = (hire("Gil", "fitter").client, hire("Hal", "fitter"))
   Example { show, sue, sam: hire("Sam", "supervisor").client, fay, gil }
+}
+
+pub fn measure(fitter: TestClient, name: Str, millimeters: Int) -> Reply {
+  body = json.object().put("millimeters", millimeters).finish()
+  fitter.put("/actors/1/measurements/{name.percent_encode()}", body)
+}
+
+pub fn measurements_of_ann(fitter: TestClient) -> List<(Text, Int)> {
+  listed = json.parse(fitter.get("/actors/1/measurements").body)
+  listed.at("items").items().map(one => (one.at("name").text(), one.at("millimeters").int()))
 }
 
 pub data Answer { reply: Reply, was_held_up: Bool }

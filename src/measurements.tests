@@ -1,5 +1,13 @@
+import keys
+import server/db { Schema }
 import server/scenarios { anonymous, checkpoint }
-import ./harness { Fitting, admin, assign_fitters, new_fitting, with_server }
+import server/test_db
+import ./database
+import ./harness {
+  Example, Fitting, admin, assign_fitters, fake_keys, hire, measure, measurements_of_ann,
+  new_fitting, readme_example, with_server,
+}
+import ./main
 
 with scenarios
 
@@ -83,5 +91,50 @@ test "a retry doesn't undo a measurement that was taken since" {
     retried = retrying.call(method, "{path}/waist", body)
     expect fay.client.get(path).int_at("items.0.millimeters") == 713
     expect retried.status() == 409 and retried.text_at("code") == "already_done"
+  })
+}
+
+// ## Names that are spelled in several ways
+
+test "a correction replaces the figure, however its name is capitalized" {
+  with_server(() => {
+    Example { sue, fay, gil, .. } = readme_example()
+    expect assign_fitters(sue, 1, [3, 4]).status() == 204
+    expect measure(gil, "hip", 950).status() == 204 and measure(fay, "neck", 330).status() == 204
+
+    expect measure(gil, "Waist ", 740).status() == 204
+    expect measurements_of_ann(fay) == [("Waist", 740), ("hip", 950), ("neck", 330)]
+    expect fay.get("/actors/1/measurements").int_at("items.0.taken_by") == 4
+    expect fay.delete("/actors/1/measurements/WAIST").status() == 204
+    expect measurements_of_ann(fay) == [("hip", 950), ("neck", 330)]
+
+    expect measure(fay, "Épaule", 400).status() == 204
+      and measure(fay, "épaule", 410).status() == 204
+    expect measurements_of_ann(fay)
+      == [("hip", 950), ("neck", 330), ("Épaule", 400), ("épaule", 410)]
+  })
+}
+
+test "twins from before are listed until their name is saved or deleted"
+    with Keys, keys.KeyChecks = fake_keys() {
+  old_rows: Sql = """
+    insert into account (name, role) values ('Flo', 'fitter');
+    insert into actor (name) values ('Ann'), ('Bo');
+    insert into measurement (actor_id, name, millimeters, taken_by, taken_at)
+    values (1, 'waist', 710, 1, now()), (1, 'Waist', 740, 1, now()), (1, ' waist ', 750, 1, now()),
+      (1, 'hip', 950, 1, now()), (1, 'HIP', 960, 1, now()),
+      (2, 'Waist', 800, 1, now()), (2, 'hip', 900, 1, now())
+    """
+  test_db.run(main.main, database.Migrations.steps[..13], inserts: [old_rows], () => {
+    (sue, fay) = (hire("Sue", "supervisor").client, hire("Fay", "fitter").client)
+    for actor in [1, 2] { expect assign_fitters(sue, actor, [3]).status() == 204 }
+    expect measurements_of_ann(fay)
+      == [(" waist ", 750), ("HIP", 960), ("Waist", 740), ("hip", 950), ("waist", 710)]
+
+    expect measure(fay, "waist", 720).status() == 204
+    expect measurements_of_ann(fay) == [("HIP", 960), ("hip", 950), ("waist", 720)]
+    expect fay.delete("/actors/1/measurements/Hip").status() == 204
+    expect measurements_of_ann(fay) == [("waist", 720)]
+    expect fay.get("/actors/2/measurements").int_at("items.size") == 2
   })
 }

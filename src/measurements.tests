@@ -1,4 +1,5 @@
 import keys
+import tasks
 import server/db { Schema }
 import server/scenarios { anonymous, checkpoint }
 import server/test_db
@@ -136,5 +137,55 @@ test "twins from before are listed until their name is saved or deleted"
     expect fay.delete("/actors/1/measurements/Hip").status() == 204
     expect measurements_of_ann(fay) == [("waist", 720)]
     expect fay.get("/actors/2/measurements").int_at("items.size") == 2
+  })
+}
+
+// Each row has the spellings of one measurement.
+const spellings: List<List<Text>> = [
+  ["size a-z", "SIZE A-Z", "Size a-Z"],
+  ["size  a-z", "SIZE  A-Z", "Size  a-Z"],
+  ["size a-z\t", "SIZE A-Z\t", "Size a-Z\t"],
+  ["size%", "SIZE%", "Size%"],
+  ["épaule", "éPAULE", "éPaule"],
+  ["Épaule", "ÉPAULE", "ÉPaule"],
+]
+
+type Which = Int where 0 <= it <= 5
+type Few = Int where 0 <= it <= 2
+data Step { is_delete: Bool, which: Which, spelling: Few, spaces_before: Few, spaces_after: Few }
+
+test "an actor has each measurement once, as it was last saved and spelled" (steps: List<Step>) {
+  with_server(() => {
+    fay = new_fitting().fay.client
+    var expected = Map<Int, (Text, Int)>()
+    for at, step in steps {
+      name = spellings[step.which][step.spelling]
+      sent = " ".repeat(step.spaces_before) + name + " ".repeat(step.spaces_after)
+      if step.is_delete {
+        status = if expected.swap_remove(step.which) is none { 404 } else { 204 }
+        expect fay.delete("/actors/1/measurements/{sent.percent_encode()}").status() == status
+      } else {
+        expected[step.which] = (name, at + 1)
+        expect measure(fay, sent, at + 1).status() == 204
+      }
+
+      expect measurements_of_ann(fay) == expected.values().sorted()
+    }
+  })
+}
+
+test "of spellings that are saved at once, one is kept with its own figure" {
+  with_server(() => {
+    Example { sue, fay, gil, .. } = readme_example()
+    expect assign_fitters(sue, 1, [3, 4]).status() == 204
+    _ = tasks.map_index(8, _ => fay.get("/actors"))  // This opens more connections.
+    (fitters, names) = ([fay, gil], ["Waist", "WAIST", "waisT", "wAist"])
+    statuses = simulate(only: [], () => {
+      tasks.map_index(4, i => measure(fitters[i % 2], names[i], 700 + i).status())
+    })
+
+    expect statuses == [204, 204, 204, 204]
+    listed = measurements_of_ann(fay)
+    expect listed.size == 1 and listed[0].0 == names[listed[0].1 - 700]
   })
 }

@@ -20,6 +20,7 @@ Every rule about time goes by the actors' own entrances and exits.
 10. A note is listed only under the garment that it's about, and reads just as it does in its actor's list.
 11. If nothing is edited between the pages of a garment's notes, they give no note twice, and their items add up to `total`.
 12. Saving a list of fitters with `If-Match` never undoes a change made since it was read, even if two supervisors save at once.
+13. Once a measurement is saved, its actor has just one figure under that name, however A to Z are capitalized in it.
 
 ## Other rules
 - A garment that an actor wears in two scenes running stays on and takes no time, unless someone else wears it in between.
@@ -30,6 +31,7 @@ Every rule about time goes by the actors' own entrances and exits.
 - Removing an assignment, cutting a scene or a garment, and changing a garment's times are checked like any other edit, and so is clearing a cue. An actor whose last garment in a scene is taken away is still on stage if they have a cue there.
 - An edit with several faults gets `too_large` first, then `no_time_on_stage`, and then the other refusals about time.
 - A cue whose numbers are both 0 is kept and listed, and counts toward the limit.
+- Only plain spaces are dropped from the ends of a measurement's name, and not others, such as a no-break space. They count toward its 200 characters. A name that an older build saved with such spaces is listed with them until it's next saved.
 - Fitting notes are as private as measurements, since they often quote one. Any of the actor's current fitters may delete a note, and a note stays when its garment is cut.
 - Any fitter may ask for a garment's notes, and gets those of the actors whom they now fit, whoever wrote them. If there are none of those, the reply is the same as for a garment with no notes. Another role gets 403 whether or not the garment exists.
 - Each actor's notes are numbered from 1, so an id says nothing of another actor's. A deleted note's id isn't used again. Notes from when all actors shared one numbering keep their ids, and their actor's go on from there.

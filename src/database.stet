@@ -169,5 +169,13 @@ pub Migrations is db.Schema {
           ) deferrable initially deferred
         """,
     ).block_rollback(),
+    // It isn't unique, since an older build may have saved one measurement under several spellings.
+    db.step(
+      "index_measurement_by_name",
+      """
+        create index concurrently if not exists measurement_by_name
+        on measurement (actor_id, lower(btrim(name) collate "C"))
+        """,
+    ),
   ]
 }

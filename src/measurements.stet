@@ -36,17 +36,25 @@ fn list_measurements(fitter: AssignedFitter, edit tx: Tx, paging: Paging) -> Pag
 
 data Reading is Json { millimeters: Millimeters }
 
+// Names match apart from spaces at either end and the case of A to Z, which is all that `lower`
+// changes in the "C" collation. Rows that an older build saved may match each other.
+fn is_named(name: Str) -> sql.Fragment<Measurement> {
+  """
+    lower(btrim(name) collate "C") = lower(btrim({name}) collate "C")
+    """
+}
+
+// The actor is locked, so nobody can save another spelling between the delete and the insert.
 fn set_measurement(fitter: AssignedFitter, edit tx: Tx, name: Name, new: Reading) {
   measurements = access.measurements_to_edit(edit tx, fitter)
+  tx.execute("delete from {measurements} where {is_named(name)}")
   tx.execute("""
     insert into {measurements} (actor_id, name, millimeters, taken_by, taken_at)
-    values ({fitter.actor_id}, {name}, {new.millimeters}, {fitter.member.id}, now())
-    on conflict (actor_id, name) do update
-    set millimeters = excluded.millimeters, taken_by = excluded.taken_by, taken_at = excluded.taken_at
+    values ({fitter.actor_id}, btrim({name}), {new.millimeters}, {fitter.member.id}, now())
     """)
 }
 
 fn delete_measurement(fitter: AssignedFitter, edit tx: Tx, name: Name) {
   measurements = access.measurements_to_edit(edit tx, fitter)
-  tx.must_change("delete from {measurements} where name = {name}")
+  tx.must_change("delete from {measurements} where {is_named(name)}")
 }

@@ -144,7 +144,7 @@ test "twins from before are listed until their name is saved or deleted"
 const spellings: List<List<Text>> = [
   ["size a-z", "SIZE A-Z", "Size a-Z"],
   ["size  a-z", "SIZE  A-Z", "Size  a-Z"],
-  ["size a-z\t", "SIZE A-Z\t", "Size a-Z\t"],
+  ["size a-z\u{a0}", "SIZE A-Z\u{a0}", "Size a-Z\u{a0}"],
   ["size%", "SIZE%", "Size%"],
   ["épaule", "éPAULE", "éPaule"],
   ["Épaule", "ÉPAULE", "ÉPaule"],

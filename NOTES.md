@@ -1,9 +1,7 @@
 # Notes
 
 ## Open questions about the spec
-- **Should a garment's list have the notes of actors whom the caller doesn't fit?** The ticket asks for its notes "across the actors it has been fitted on", but rule 5 keeps an actor's notes, and how many there are, from any other fitter. So the list and its `total` only cover the caller's own actors, with no sign that there are others. A fitter can therefore still miss a note on a shared garment, unless a supervisor makes them a fitter of each actor it was fitted on. Even showing that there are more would need an exception to rule 5.
-
-The earlier ones are at the end, as the owner decided them.
+None. The earlier ones are at the end, as the owner decided them.
 
 ## Rules that must always hold
 Every rule about time goes by the actors' own entrances and exits.
@@ -34,7 +32,7 @@ Every rule about time goes by the actors' own entrances and exits.
 - Only plain spaces are dropped from the ends of a measurement's name, and not others, such as a no-break space. They count toward its 200 characters. A name that an older build saved with such spaces is listed with them until it's next saved.
 - Fitting notes are as private as measurements, since they often quote one. Any of the actor's current fitters may delete a note, and a note stays when its garment is cut.
 - Any fitter may ask for a garment's notes, and gets those of the actors whom they now fit, whoever wrote them. If there are none of those, the reply is the same as for a garment with no notes. Another role gets 403 whether or not the garment exists.
-- Each actor's notes are numbered from 1, so an id says nothing of another actor's. A deleted note's id isn't used again. Notes from when all actors shared one numbering keep their ids, and their actor's go on from there.
+- Each actor's notes are numbered from 1, so an id says nothing of another actor's. A deleted note's id isn't used again, except across the one upgrade from when all actors shared one numbering. The notes from then keep their ids, and each actor goes on from their highest remaining id, or starts at 1 if they have none. So a higher id that was deleted before that upgrade can come back.
 - The `ETag` of an actor's fitters goes only by who they are and their order, so it matches again if a change is put back. `If-Match: *` matches any list.
 - Once a supervisor has been told that a fitter is off an actor, no write of that fitter's is saved. A read that had already begun may still be answered, with what was there when it began.
 
@@ -49,4 +47,6 @@ Every rule about time goes by the actors' own entrances and exits.
 - **Does revoking a token have to stop a request that's under way?** It doesn't. One whose body is held back can still read or write a second or two later, and a write that's waiting for a lock is still saved. Taking a fitter off an actor has no such gap. Closing it would have every request check its token again, under a lock.
 - **Should a retried request for a new token make another?** It does, since the first isn't stored and may have been lost. So a retry that arrives late ends a token that was issued since, or gives one to an account that was revoked since. Refusing it would leave the administrator to ask again under a new key.
 - **Should a fitter whose token is revoked still be named as responsible?** They stay an actor's fitter, in the report too, until a supervisor changes the list. Otherwise a lost token would change who's responsible.
-- **Does the time that a reply takes have to be private?** Cutting a garment takes about a millisecond longer for each 50 notes about it, so a designer might guess that it has many. That shows no measurement, and no note's actor or words.
+- **Does the time that a reply takes have to be private?** Cutting a garment takes about a millisecond longer for each 50 notes about it, so a designer might guess that it has many. That shows no measurement, and no note's actor or words. A garment's list is also slower if it has very many notes that the caller can't see, and that needn't be private.
+- **Should a garment's list have the notes of actors whom the caller doesn't fit?** No. The list and its `total` only cover the caller's own actors, with no sign that there are others. So a fitter can miss a note on a shared garment, unless a supervisor makes them a fitter of each actor it was fitted on.
+- **May a list go stale between pages?** The list of scenes may, so it can skip or repeat one that's moved. So may the garments and fitters on the report's earlier pages.

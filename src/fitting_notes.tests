@@ -2,7 +2,7 @@ import json
 import keys
 import tasks
 import server/db { Schema }
-import server/scenarios { Reply, TestClient, anonymous }
+import server/scenarios { Reply, TestClient, anonymous, kill, start }
 import server/test_db
 import ./database
 import ./harness {
@@ -121,6 +121,28 @@ test "notes from before they were numbered by actor keep their ids"
     expect fay.client.post("/actors/1/notes", `{"text":"Waist"}`).int_at("id") == 4
     listed = fay.client.get("/actors/1/notes")
     expect [0, 1, 2].map(i => listed.int_at("items.{i}.id")) == [1, 3, 4]
+  })
+}
+
+test "at that upgrade an actor goes on from their highest remaining id, and reuses none after it"
+    with Keys, keys.KeyChecks = fake_keys() {
+  old_rows: Sql = """
+    insert into account (name, role) values ('Flo', 'fitter');
+    insert into actor (name) values ('Ann'), ('Bo');
+    insert into fitting_note (actor_id, text, written_by, written_at)
+    values (1, 'Raise the hem', 1, now()), (1, 'Mistake', 1, now()), (2, 'Cuffs', 1, now());
+    delete from fitting_note where id >= 2
+    """
+  test_db.run(main.main, database.Migrations.steps[..10], inserts: [old_rows], () => {
+    (sue, fay) = (hire("Sue", "supervisor").client, hire("Fay", "fitter"))
+    for actor in [1, 2] { expect assign_fitters(sue, actor, [fay.id]).status() == 204 }
+    expect write_note(fay.client, 1, none, "Waist") == 2
+    expect write_note(fay.client, 2, none, "Collar") == 1
+
+    expect fay.client.delete("/actors/1/notes/2").status() == 204
+    kill()
+    start([])
+    expect write_note(fay.client, 1, none, "Waist") == 3
   })
 }
 

@@ -33,6 +33,7 @@ Every rule about time goes by the actors' own entrances and exits.
 - Fitting notes are as private as measurements, since they often quote one. Any of the actor's current fitters may delete a note, and a note stays when its garment is cut.
 - Any fitter may ask for a garment's notes, and gets those of the actors whom they now fit, whoever wrote them. If there are none of those, the reply is the same as for a garment with no notes. Another role gets 403 whether or not the garment exists.
 - Each actor's notes are numbered from 1, so an id says nothing of another actor's. A deleted note's id isn't used again, except across the one upgrade from when all actors shared one numbering. The notes from then keep their ids, and each actor goes on from their highest remaining id, or starts at 1 if they have none. So a higher id that was deleted before that upgrade can come back.
+- A query's unknown name is refused even if it has no value, and before any fault in the request's other values. If there are several, `field` has the first.
 - The `ETag` of an actor's fitters goes only by who they are and their order, so it matches again if a change is put back. `If-Match: *` matches any list.
 - Once a supervisor has been told that a fitter is off an actor, no write of that fitter's is saved. A read that had already begun may still be answered, with what was there when it began.
 

@@ -99,6 +99,19 @@ pub Supervisor is verbs.Caller<Text> {
   }
 }
 
+// A designer or a supervisor.
+pub check ActorEditor {}
+
+pub ActorEditor is verbs.Caller<Text> {
+  checks = ["member", "designer or supervisor"]
+  fn admit(take by: SignedIn<Text>, _given: (), edit _tx: NoDatabase) -> ActorEditor {
+    match member_of(by).role {
+      :designer | :supervisor => ActorEditor {}
+      :fitter => fail error.forbidden("only a designer or a supervisor may do that")
+    }
+  }
+}
+
 pub check Fitter { pub readonly member: Member }
 
 pub Fitter is verbs.Caller<Text> {
@@ -170,13 +183,7 @@ pub type Actors {}
 Actors is tables.Shared { name = "actor" }
 
 pub fn actors(_: Member) -> sql.Rows<Actors> { Actors.rows().read_only() }
-
-pub fn actors_to_edit(member: Member) -> sql.Writable<Actors, sql.Everyone> {
-  match member.role {
-    :designer | :supervisor => Actors.rows()
-    :fitter => fail error.forbidden("only a designer or a supervisor may do that")
-  }
-}
+pub fn actors_to_edit(_: ActorEditor) -> sql.Writable<Actors, sql.Everyone> { Actors.rows() }
 
 pub type ActorFitters {}
 ActorFitters is tables.Shared { name = "actor_fitter" }

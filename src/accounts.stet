@@ -5,19 +5,19 @@ import server/auth
 import server/db { Page, Tx }
 import server/http { SignedIn }
 import server/row
-import server/verbs { Verbs }
 import ./access { Admin, Role }
+import ./routes
 import ./wire { Name, Paging }
 
 pub fn add_routes(edit router: http.Router<Text>) {
-  router.query("GET /accounts", list_accounts)
-  router.change("POST /accounts", add_account)
-  router.change("DELETE /accounts/:id/token", revoke_token)
+  routes.query(edit router, "GET /accounts", list_accounts)
+  routes.change(edit router, "POST /accounts", add_account)
+  routes.change(edit router, "DELETE /accounts/:id/token", revoke_token)
 }
 
 // A token is never stored, so a retry can't be sent the same one. It gets a new one.
 pub fn add_new_token_route(edit router: http.Router<Text>) {
-  router.change("POST /accounts/:id/token", replace_token, key: :ignored)
+  routes.change(edit router, "POST /accounts/:id/token", replace_token, key: :ignored)
 }
 
 data Account is Json, Row { id: Int, name: Text, role: Role, has_token: Bool }

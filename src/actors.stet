@@ -4,14 +4,14 @@ import sql { Row }
 import server/db { Page, Tx }
 import server/http { Created }
 import server/row
-import server/verbs { Verbs }
-import ./access { Member }
+import ./access { ActorEditor, Member }
+import ./routes
 import ./wire { Added, Name, Paging }
 
 pub fn add_routes(edit router: http.Router<Text>) {
-  router.query("GET /actors", list_actors)
-  router.change("POST /actors", add_actor)
-  router.change("PATCH /actors/:id", rename_actor)
+  routes.query(edit router, "GET /actors", list_actors)
+  routes.change(edit router, "POST /actors", add_actor)
+  routes.change(edit router, "PATCH /actors/:id", rename_actor)
 }
 
 data Actor is Json, Row { id: Int, name: Text }
@@ -30,8 +30,8 @@ fn list_actors(member: Member, edit tx: Tx, filter: Filter, paging: Paging) -> P
   tx.page<Actor>(rows, "id", paging.page())
 }
 
-fn add_actor(member: Member, edit tx: Tx, new: Details) -> Created<Added> {
-  actors = access.actors_to_edit(member)
+fn add_actor(editor: ActorEditor, edit tx: Tx, new: Details) -> Created<Added> {
+  actors = access.actors_to_edit(editor)
   Created(
     row.required(
       tx.execute_one<Added>("insert into {actors} (name) values ({new.name}) returning id")
@@ -39,6 +39,6 @@ fn add_actor(member: Member, edit tx: Tx, new: Details) -> Created<Added> {
   )
 }
 
-fn rename_actor(member: Member, edit tx: Tx, id: Int, new: Details) {
-  tx.must_change("update {access.actors_to_edit(member)} set name = {new.name} where id = {id}")
+fn rename_actor(editor: ActorEditor, edit tx: Tx, id: Int, new: Details) {
+  tx.must_change("update {access.actors_to_edit(editor)} set name = {new.name} where id = {id}")
 }

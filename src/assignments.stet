@@ -4,16 +4,16 @@ import json { Json }
 import sql { Row }
 import server/db { Page, Tx }
 import server/http
-import server/verbs { Verbs }
 import ./access { Designer, Member, Revision }
 import ./cues { Cue, CueKey }
 import ./plan
+import ./routes
 import ./wire { Paging }
 
 pub fn add_routes(edit router: http.Router<Text>) {
-  router.query("GET /productions/:production/assignments", list_assignments)
+  routes.query(edit router, "GET /productions/:production/assignments", list_assignments)
   router.with(http.Options { max_body: 1 << 20 }, group => {
-    group.change("PATCH /productions/:production/assignments", edit_assignments)
+    routes.change(edit group, "PATCH /productions/:production/assignments", edit_assignments)
   })
 }
 

@@ -4,13 +4,13 @@ import json { Json }
 import sql { Row }
 import server/db { Page, Tx }
 import server/http
-import server/verbs { Verbs }
 import ./access { Designer, Member, Revision }
+import ./routes
 import ./timing { Seconds }
 import ./wire { Paging }
 
 pub fn add_routes(edit router: http.Router<Text>) {
-  router.query("GET /productions/:production/cues", list_cues)
+  routes.query(edit router, "GET /productions/:production/cues", list_cues)
 }
 
 // An actor has at most one cue in a scene.

@@ -6,12 +6,12 @@ import sha256
 import sql { Row }
 import server/db { Tx }
 import server/http
-import server/verbs { Verbs }
 import ./access { Member, Role, Supervisor }
+import ./routes
 
 pub fn add_routes(edit router: http.Router<Text>) {
-  router.query("GET /actors/:actor/fitters", list_fitters)
-  router.change("PUT /actors/:actor/fitters", set_fitters)
+  routes.query(edit router, "GET /actors/:actor/fitters", list_fitters)
+  routes.change(edit router, "PUT /actors/:actor/fitters", set_fitters)
 }
 
 data Fitter is Json, Row { id: Int, name: Text }

@@ -7,17 +7,17 @@ import sql { Row }
 import server/db { Page, Tx }
 import server/http { Created }
 import server/row
-import server/verbs { Verbs }
 import ./access { AssignedFitter, Fitter }
+import ./routes
 import ./wire { Added, Paging }
 
 pub fn add_routes(edit router: http.Router<Text>) {
   // Nothing of these requests or their replies is kept for a retry.
   router.with(http.Options { sensitive: true }, group => {
-    group.query("GET /actors/:actor/notes", list_notes)
-    group.change("POST /actors/:actor/notes", add_note)
-    group.change("DELETE /actors/:actor/notes/:id", delete_note)
-    group.query("GET /productions/:production/garments/:id/notes", list_garment_notes)
+    routes.query(edit group, "GET /actors/:actor/notes", list_notes)
+    routes.change(edit group, "POST /actors/:actor/notes", add_note)
+    routes.change(edit group, "DELETE /actors/:actor/notes/:id", delete_note)
+    routes.query(edit group, "GET /productions/:production/garments/:id/notes", list_garment_notes)
   })
 }
 

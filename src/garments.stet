@@ -5,17 +5,17 @@ import sql { Row }
 import server/db { Page, Tx }
 import server/http { Created }
 import server/row
-import server/verbs { Verbs }
 import ./access { Designer, Member }
 import ./plan
+import ./routes
 import ./timing { Seconds }
 import ./wire { Added, Name, Paging }
 
 pub fn add_routes(edit router: http.Router<Text>) {
-  router.query("GET /productions/:production/garments", list_garments)
-  router.change("POST /productions/:production/garments", add_garment)
-  router.change("PATCH /productions/:production/garments/:id", edit_garment)
-  router.change("DELETE /productions/:production/garments/:id", cut_garment)
+  routes.query(edit router, "GET /productions/:production/garments", list_garments)
+  routes.change(edit router, "POST /productions/:production/garments", add_garment)
+  routes.change(edit router, "PATCH /productions/:production/garments/:id", edit_garment)
+  routes.change(edit router, "DELETE /productions/:production/garments/:id", cut_garment)
 }
 
 data Garment is Json, Row {

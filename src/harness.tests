@@ -142,8 +142,8 @@ pub fn new_fitting() -> Fitting {
   Fitting { show, sue, ann, bo, fay, fin }
 }
 
-// The end of the example in README.md, with three more people. Ann is actor 1, the Ball and the Duel
-// are scenes 1 and 2, and Fay, Gil and Hal are accounts 3, 4 and 5.
+// The end of the example in README.md, with three more people. Ann is actor 1, the Ball and the
+// Duel are scenes 1 and 2, and Fay, Gil and Hal are accounts 3, 4 and 5.
 pub data Example { show: Show, sue: TestClient, sam: TestClient, fay: TestClient, gil: TestClient }
 
 pub fn readme_example() -> Example {

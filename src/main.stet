@@ -9,7 +9,7 @@ import system
 import server/config
 import server/db { Db }
 import server/http
-import server/verbs { Verbs }
+import server/kept_replies
 import ./access
 import ./accounts
 import ./actors
@@ -23,6 +23,7 @@ import ./measurements
 import ./plan
 import ./productions
 import ./quick_changes
+import ./routes
 import ./scenes
 
 // ## Rules for every route, including any that's added
@@ -64,16 +65,19 @@ claim never uses access.next_note_id except [fitting_notes.add_note]
 // ## The server
 
 fn add_routes(edit router: http.Router<Text>) {
+  // Every route but /healthz refuses a name in its query that it doesn't take.
+  claim never uses http.Router.adds except [routes.query, routes.change, http.Router.health]
+
   add_routes_that_take_retries(edit router)
   accounts.add_new_token_route(edit router)
+  kept_replies.delete_when_expired(edit router)
 }
 
 fn add_routes_that_take_retries(edit router: http.Router<Text>) {
   // Each write heeds an Idempotency-Key. Even a PUT or a DELETE has to, or its retry would undo
   // what was saved in between.
-  claim before Verbs.change(_, _, _, key) { key != :ignored }
+  claim before routes.change(_, _, _, key) { key != :ignored }
   claim never uses http.Router.ignore_idempotency_keys
-  claim never uses Verbs.write
 
   accounts.add_routes(edit router)
   actors.add_routes(edit router)

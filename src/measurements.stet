@@ -4,16 +4,16 @@ import json { Json }
 import sql { Row }
 import server/db { Page, Tx }
 import server/http
-import server/verbs { Verbs }
 import ./access { AssignedFitter }
+import ./routes
 import ./wire { Name, Paging }
 
 pub fn add_routes(edit router: http.Router<Text>) {
   // Nothing of these requests or their replies is kept for a retry.
   router.with(http.Options { sensitive: true }, group => {
-    group.query("GET /actors/:actor/measurements", list_measurements)
-    group.change("PUT /actors/:actor/measurements/:name", set_measurement)
-    group.change("DELETE /actors/:actor/measurements/:name", delete_measurement)
+    routes.query(edit group, "GET /actors/:actor/measurements", list_measurements)
+    routes.change(edit group, "PUT /actors/:actor/measurements/:name", set_measurement)
+    routes.change(edit group, "DELETE /actors/:actor/measurements/:name", delete_measurement)
   })
 }
 

@@ -4,14 +4,14 @@ import sql { Row }
 import server/db { Page, Tx }
 import server/http { Created }
 import server/row
-import server/verbs { Verbs }
 import ./access { Designer, Member }
+import ./routes
 import ./wire { Added, Name, Paging }
 
 pub fn add_routes(edit router: http.Router<Text>) {
-  router.query("GET /productions", list_productions)
-  router.change("POST /productions", add_production)
-  router.change("PATCH /productions/:id", rename_production)
+  routes.query(edit router, "GET /productions", list_productions)
+  routes.change(edit router, "POST /productions", add_production)
+  routes.change(edit router, "PATCH /productions/:id", rename_production)
 }
 
 data Production is Json, Row { id: Int, name: Text }

@@ -6,14 +6,14 @@ import sql { Row }
 import xxh
 import server/db { Tx }
 import server/http
-import server/verbs { Verbs }
 import ./access { Member, View }
 import ./plan
+import ./routes
 import ./rules
 import ./timing { Appearance, Change, Garment, Kind, Seconds }
 
 pub fn add_routes(edit router: http.Router<Text>) {
-  router.query("GET /productions/:production/quick-changes", list_quick_changes)
+  routes.query(edit router, "GET /productions/:production/quick-changes", list_quick_changes)
 }
 
 // A page is measured in names, since a change may have 1 garment or 200. Only an unusually large

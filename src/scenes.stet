@@ -5,17 +5,17 @@ import sql { Row }
 import server/db { Page, Tx }
 import server/http { Created }
 import server/row
-import server/verbs { Verbs }
 import ./access { Designer, Member }
 import ./plan
+import ./routes
 import ./timing { Seconds }
 import ./wire { Added, Name, Paging }
 
 pub fn add_routes(edit router: http.Router<Text>) {
-  router.query("GET /productions/:production/scenes", list_scenes)
-  router.change("POST /productions/:production/scenes", add_scene)
-  router.change("PATCH /productions/:production/scenes/:id", edit_scene)
-  router.change("DELETE /productions/:production/scenes/:id", cut_scene)
+  routes.query(edit router, "GET /productions/:production/scenes", list_scenes)
+  routes.change(edit router, "POST /productions/:production/scenes", add_scene)
+  routes.change(edit router, "PATCH /productions/:production/scenes/:id", edit_scene)
+  routes.change(edit router, "DELETE /productions/:production/scenes/:id", cut_scene)
 }
 
 data Scene is Json, Row { id: Int, name: Text, starts: Seconds, ends: Seconds }

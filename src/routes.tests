@@ -1,7 +1,10 @@
 import keys
-import server/scenarios { TestClient, anonymous }
+import server/scenarios { TestClient, anonymous, kill, start }
 import server/test_db
-import ./harness { Example, admin, fake_keys, readme_example, run_server, with_server }
+import ./harness {
+  Example, admin, assign_fitters, fake_keys, measure, measurements_of_ann, readme_example,
+  run_server, with_server,
+}
 
 with scenarios
 
@@ -184,5 +187,64 @@ test "someone who may not use a route is told that, whatever names they send" {
       expect with_name == if without == 403 { 403 } else { 400 }
       if who == sample.who { expect without < 300 }
     }
+  })
+}
+
+// ## Keys whose first write was refused
+
+fn under(key: Str, client: TestClient) -> TestClient { client.with_header("idempotency-key", key) }
+
+fn is_already_refused(reply: scenarios.Reply) -> Bool {
+  reply.status() == 409 and reply.text_at("code") == "already_refused"
+}
+
+test "a refused delete's retry leaves a measurement that was saved since" {
+  with_server(() => {
+    Example { sue, fay, gil, .. } = readme_example()
+    expect assign_fitters(sue, 1, [3, 4]).status() == 204
+    delete = under("d1", fay).new_request("DELETE", "/actors/1/measurements/hip", "")
+    expect delete.send().status() == 404
+    expect measure(under("d1", gil), "hip", 950).status() == 204
+
+    retried = delete.send()
+    expect measurements_of_ann(fay) == [("hip", 950), ("waist", 710)]
+    expect is_already_refused(retried)
+
+    kill()
+    start([])
+    expect is_already_refused(delete.send())
+    expect measurements_of_ann(fay) == [("hip", 950), ("waist", 710)]
+  })
+}
+
+test "a refused move's retry leaves a scene where it was moved since" {
+  with_server(() => {
+    show = readme_example().show
+    (path, body) = (show.path("scenes/2"), `{"starts":330}`)
+    refused = under("m1", show.designer).patch(path, body)
+    expect refused.status() == 409 and refused.text_at("code") == "change_too_quick"
+    expect show.cue([(1, 1, 0, 60)]).status() == 204
+    expect show.patch("scenes/2", `{"starts":340}`).status() == 204
+
+    retried = under("m1", show.designer).patch(path, body)
+    expect show.get("scenes").int_at("items.1.starts") == 340
+    expect is_already_refused(retried)
+    expect under("m2", show.designer).patch(path, body).status() == 204
+    expect show.spares() == [10]
+  })
+}
+
+test "a write that's corrected needs a new key after a 404, but not after a 400" {
+  with_server(() => {
+    fay = readme_example().fay
+    (path, corrected) = ("/actors/1/notes", `{"garment_id":1,"text":"Raise the hem"}`)
+    expect under("n1", fay).post(path, `{"garment_id":99,"text":"Raise the hem"}`).status() == 404
+    expect is_already_refused(under("n1", fay).post(path, corrected))
+    expect fay.get(path).int_at("items.size") == 0
+    added = under("n2", fay).post(path, corrected)
+    expect added.status() == 201 and added.int_at("id") == 1
+
+    expect measure(under("k1", fay), "neck", 0).status() == 400
+    expect measure(under("k1", fay), "neck", 330).status() == 204
   })
 }

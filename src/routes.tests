@@ -1,9 +1,10 @@
 import keys
-import server/scenarios { TestClient, anonymous, kill, start }
+import tasks
+import server/scenarios { TestClient, anonymous, kill, move_clock, start }
 import server/test_db
 import ./harness {
   Example, admin, assign_fitters, fake_keys, measure, measurements_of_ann, readme_example,
-  run_server, with_server,
+  run_server, send_behind, with_server,
 }
 
 with scenarios
@@ -246,5 +247,147 @@ test "a write that's corrected needs a new key after a 404, but not after a 400"
 
     expect measure(under("k1", fay), "neck", 0).status() == 400
     expect measure(under("k1", fay), "neck", 330).status() == 204
+  })
+}
+
+// Each is refused after `set_up`, with that status. The list of fitters is sent with a wrong tag.
+const refusals: List<(Sample, Int)> = [
+  (write(:admin, "DELETE", "/accounts/99/token"), 404),
+  (write(:sue, "PATCH", "/actors/99", `{"name":"Bo"}`), 404),
+  (write(:sue, "PUT", "/actors/1/fitters", `{"fitter_ids":[]}`), 412),
+  (write(:fay, "DELETE", "/actors/1/notes/99"), 404),
+  (write(:fay, "DELETE", "/actors/1/notes/first"), 404),
+  (write(:fay, "DELETE", "/actors/ann/notes/1"), 404),
+  (write(:dee, "DELETE", "/productions/99/scenes/1"), 404),
+  (write(:dee, "PATCH", "/productions/1/garments/1", `{"take_off_seconds":61}`), 409),
+]
+
+test "after any refusal, no route saves anything under that key until a day has passed"
+    with Keys, keys.KeyChecks = fake_keys() {
+  (first, status) = each(refusals)
+  run_server(() => {
+    client = under("k", client_of(set_up(), first.who))
+    before = register()
+    expect first.send(client.with_header("if-match", `"wrong"`)).status() == status
+
+    move_clock(24h - 1m)
+    for sample in [first].list() + writes { expect is_already_refused(sample.send(client)) }
+    expect register() == before
+
+    move_clock(2m)
+    allowed = writes.first_where(sample => sample.who == first.who) else panic("each role writes")
+    expect allowed.send(client).status() < 300
+  })
+}
+
+test "any other failure leaves the key unused" {
+  with_server(() => {
+    Example { sue, gil, .. } = readme_example()
+    client = under("k", gil)
+    expect measure(client, "hip", 950).status() == 403
+    expect assign_fitters(sue, 1, [4]).status() == 204
+    expect client.put("/actors/1/measurements/hip?x=1", `{"millimeters":950}`).status() == 400
+    expect client.post("/actors/1/notes", `{"text":"The database refuses \u0000"}`).status() == 400
+    expect client.post("/actors/1/notes", " ".repeat(70_000)).status() == 413
+    expect client.delete("/actors/1/notes").status() == 405
+    expect client.get("/actors/99/fitters").status() == 404  // It isn't a write.
+    expect measure(client, "hip", 950).status() == 204
+  })
+}
+
+test "asking for a new token neither uses a key nor heeds one" {
+  with_server(() => {
+    _ = readme_example()
+    expect under("a", admin()).post("/accounts/99/token", "").status() == 404
+    expect under("a", admin()).delete("/accounts/5/token").status() == 204
+    expect under("b", admin()).delete("/accounts/99/token").status() == 404
+    expect under("b", admin()).post("/accounts/5/token", "").status() == 201
+  })
+}
+
+type Bit = Int where 0 <= it <= 1
+
+// Fay is fitter 0, and Gil is fitter 1.
+type Step = sends(fitter: Bit, key: Bit?, is_delete: Bool) | ten_hours_pass
+
+data KeyUse { was_saved: Bool, hour: Int }
+
+test "whatever two fitters send, a key's first write is its only one for a day" (
+  steps: List<Step>,
+) {
+  with_server(() => {
+    Example { sue, fay, gil, .. } = readme_example()
+    expect assign_fitters(sue, 1, [3, 4]).status() == 204
+    expect fay.delete("/actors/1/measurements/waist").status() == 204
+    var hour = 0, used = Map<(Int, Int), KeyUse>(), expected = List<(Text, Int)>()
+    for at, step in steps {
+      :sends(fitter, key, is_delete) = step else {
+        move_clock(10h)
+        hour += 10
+        used.retain((_, use) => hour - use.hour < 24)
+        continue
+      }
+
+      client = under(if key is some(number) { "k{number}" } else { "" }, [fay, gil][fitter])
+      reply = if is_delete {
+        client.delete("/actors/1/measurements/hip")
+      } else {
+        measure(client, "hip", at + 1)
+      }
+
+      if key is some(number) and used.get((fitter, number)) is some(use) {
+        expect reply.status() == 409
+        expect reply.text_at("code")
+          == if use.was_saved { "already_done" } else { "already_refused" }
+      } else {
+        was_saved = not (is_delete and expected.is_empty())
+        expect reply.status() == if was_saved { 204 } else { 404 }
+        expected = if is_delete { [] } else { [("hip", at + 1)] }
+        if key is some(number) { used[(fitter, number)] = KeyUse { was_saved, hour } }
+      }
+
+      expect measurements_of_ann(fay) == expected
+    }
+  })
+}
+
+test "a write that waits for its key isn't saved if the one that has the key is refused"
+    with Keys, keys.KeyChecks = fake_keys() {
+  (method, body) = each(("DELETE", ""), ("PUT", `{"millimeters":950}`))
+  run_server(() => {
+    fay = readme_example().fay
+    _ = tasks.map_index(8, _ => fay.get("/actors"))  // This opens more connections.
+    (first, second) = send_behind(
+      ["lock table measurement in share mode"],
+      under("k", fay).new_request("DELETE", "/actors/1/measurements/hip", ""),
+      under("k", fay).new_request(method, "/actors/1/measurements/hip", body),
+    )
+
+    expect first.was_held_up and first.reply.status() == 404
+    expect second.was_held_up and is_already_refused(second.reply)
+    expect measurements_of_ann(fay) == [("waist", 710)]
+  })
+}
+
+test "whatever fails, a move that's refused isn't kept, and its key is used once it's told so" {
+  with_server(() => {
+    show = readme_example().show
+    move = under("k", show.designer).new_request("PATCH", show.path("scenes/2"), `{"starts":330}`)
+    first = simulate(() => move.send())
+    expect show.get("scenes").int_at("items.1.starts") == 350
+    if first.end is :status(409) {
+      expect show.cue([(1, 1, 0, 60)]).status() == 204
+      expect is_already_refused(move.send())
+    }
+  })
+}
+
+test "a fitter who has since been taken off isn't told that a refused write was done" {
+  with_server(() => {
+    Example { sue, fay, .. } = readme_example()
+    delete = under("k", fay).new_request("DELETE", "/actors/1/measurements/hip", "")
+    expect delete.send().status() == 404
+    expect assign_fitters(sue, 1, [4]).status() == 204
+    expect is_already_refused(delete.send())
   })
 }

@@ -9,11 +9,11 @@ Every rule about time goes by the actors' own entrances and exits.
 1. A garment is never on two people at once, even if two designers save at the same moment.
 2. An actor always has the time to take off one scene's garments and put on the next one's, between their exit and their next entrance.
 3. A garment that passes between actors always has the time to come off one and go on the other.
-4. A refused edit changes nothing, cues included.
+4. A refused write changes nothing in the register, cues included, and after a 404, 409 or 412 neither does its retry, within rule 8's limits.
 5. Only an actor's current fitters see that actor's measurements and fitting notes, or can tell how many there are, from any reply.
 6. Only designers change a production, and only a supervisor assigns fitters.
 7. The quick-change report, over all its pages, has each quick change once, and gives the right time to spare for each.
-8. A retry under the same `Idempotency-Key` never undoes what was saved after the first try, unless it asks for a new token.
+8. For a day, a retry under the same `Idempotency-Key` never undoes what was saved after the first try, if that try was saved or was refused with 404, 409 or 412. After such a refusal, nothing that the caller sends under that key is saved, or gets `already_done`. Any other failure leaves the key unused, and asking for a new token ignores it.
 9. An actor's entrance and exit lie within their scene, with the entrance first, whatever is edited afterward.
 10. A note is listed only under the garment that it's about, and reads just as it does in its actor's list.
 11. If nothing is edited between the pages of a garment's notes, they give no note twice, and their items add up to `total`.
@@ -33,6 +33,7 @@ Every rule about time goes by the actors' own entrances and exits.
 - Fitting notes are as private as measurements, since they often quote one. Any of the actor's current fitters may delete a note, and a note stays when its garment is cut.
 - Any fitter may ask for a garment's notes, and gets those of the actors whom they now fit, whoever wrote them. If there are none of those, the reply is the same as for a garment with no notes. Another role gets 403 whether or not the garment exists.
 - Each actor's notes are numbered from 1, so an id says nothing of another actor's. A deleted note's id isn't used again, except across the one upgrade from when all actors shared one numbering. The notes from then keep their ids, and each actor goes on from their highest remaining id, or starts at 1 if they have none. So a higher id that was deleted before that upgrade can come back.
+- A refused key's day runs from the refusal, and later tries don't extend it. A request that reaches no route isn't a write, so its 404 leaves the key unused. Under a refused key, a request that's turned away before its body is read still gets its 401, 403 or 413.
 - A query's unknown name is refused even if it has no value, and before any fault in the request's other values. If there are several, `field` has the first.
 - The `ETag` of an actor's fitters goes only by who they are and their order, so it matches again if a change is put back. `If-Match: *` matches any list.
 - Once a supervisor has been told that a fitter is off an actor, no write of that fitter's is saved. A read that had already begun may still be answered, with what was there when it began.

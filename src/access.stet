@@ -177,6 +177,15 @@ pub fn accounts(_: SignedIn<Text>) -> sql.Rows<Accounts> { Accounts.rows().read_
 pub fn colleagues(_: Member) -> sql.Rows<Accounts> { Accounts.rows().read_only() }
 pub fn accounts_to_edit(_: Admin) -> sql.Writable<Accounts, sql.Everyone> { Accounts.rows() }
 
+// ## Keys whose write was refused
+
+pub type RefusedKeys {}
+RefusedKeys is tables.Shared { name = "refused_key" }
+
+pub fn refused_keys(caller: auth.Actor) -> sql.Writable<RefusedKeys, sql.Everyone> {
+  RefusedKeys.rows().restrict_to("caller = {caller.id}")
+}
+
 // ## Actors
 
 pub type Actors {}

@@ -177,5 +177,17 @@ pub Migrations is db.Schema {
         on measurement (actor_id, lower(btrim(name) collate "C"))
         """,
     ),
+    // `caller` is an account's id, or "admin".
+    db.step(
+      "create_refused_key",
+      """
+        create table refused_key (
+          caller text not null,
+          key_hash bytea not null,
+          refused_at timestamptz not null,
+          primary key (caller, key_hash));
+        create index refused_key_by_age on refused_key (caller, refused_at)
+        """,
+    ),
   ]
 }

@@ -27,13 +27,14 @@ import ./routes
 import ./scenes
 
 // ## Rules for every route, including any that's added
-// `db.wrapped` is one attempt at a request's transaction. If that fails, it's rolled back.
+// `db.wrapped` is one attempt at a request's handler. If that fails, it's rolled back.
 
 // Nothing is written once a plan has been read, so the plan that's checked is the one that's saved.
 claim before Db.write() inside db.wrapped { not plan.load called }
 
-// No handler goes on to commit after `plan.revise` has refused its edit.
-claim before Db.commit(_) inside db.change, db.Database.migrate {
+// No handler goes on to succeed after `plan.revise` has refused its edit. `routes.once` may then
+// commit the record of a refused key.
+claim before Db.commit(_) inside db.transaction, db.Database.migrate {
   plan.revise never failed or db.wrapped failed _
 }
 

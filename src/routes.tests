@@ -268,10 +268,19 @@ test "after any refusal, no route saves anything under that key until a day has 
   run_server(() => {
     client = under("k", client_of(set_up(), first.who))
     before = register()
-    expect first.send(client.with_header("if-match", `"wrong"`)).status() == status
+    refused = first.send(client.with_header("if-match", `"wrong"`))
+    expect refused.status() == status and not refused.contains("x-partly-done")
 
     move_clock(24h - 1m)
-    for sample in [first].list() + writes { expect is_already_refused(sample.send(client)) }
+    for sample in [first].list() + writes {
+      // This route looks at the caller before it reads a body, since it takes large ones.
+      if sample.path.ends_with("assignments") and first.who != :dee {
+        expect sample.send(client).status() == 403
+      } else {
+        expect is_already_refused(sample.send(client))
+      }
+    }
+
     expect register() == before
 
     move_clock(2m)

@@ -1,0 +1,128 @@
+// One story through the whole register, which goes on from the end of the example in README.md.
+import json
+import server/scenarios { Reply, TestClient }
+import ./harness {
+  Example, admin, assign_fitters, measure, measurements_of_ann, readme_example, with_server,
+  with_token,
+}
+
+with scenarios
+
+test "a day's work goes on from the example in README.md" {
+  with_server(() => {
+    example = readme_example()
+    add_an_actor_under_a_key(example)
+    hire_a_fitter_under_a_key()
+    retry_a_list_of_fitters(example)
+    fay = revoke_and_replace_fays_token(example)
+    hand_the_gown_to_bo(example)
+    try_to_be_in_two_places(example)
+    reach_the_limits(example.show.designer, fay)
+  })
+}
+
+fn refusal(reply: Reply) -> Text {
+  expect reply.status() == 409
+  reply.text_at("code")
+}
+
+fn add_an_actor_under_a_key(example: Example) {
+  dee = example.show.designer.with_header("idempotency-key", "a1")
+  expect dee.post("/nowhere", "").status() == 404
+  for _ in 0..2 {
+    added = dee.post("/actors", `{"name":"Bo"}`)
+    expect added.status() == 201 and added.body == `{"id":2}`
+  }
+
+  expect refusal(dee.post("/actors", `{"name":"Cy"}`)) == "key_reused"
+  expect dee.get("/actors").json_at("items") == `[{"id":1,"name":"Ann"},{"id":2,"name":"Bo"}]`
+}
+
+fn hire_a_fitter_under_a_key() {
+  hire_flo = admin()
+    .with_header("idempotency-key", "h1")
+    .new_request("POST", "/accounts", `{"name":"Flo","role":"fitter"}`)
+  added = hire_flo.send()
+  token = added.text_at("token")
+  expect added.status() == 201 and added.int_at("id") == 7
+  expect with_token("Flo", token).get("/actors").status() == 200
+
+  repeated = hire_flo.send()
+  expect refusal(repeated) == "already_done" and not repeated.contains(token)
+  expect admin().get("/accounts").int_at("items.size") == 7
+}
+
+fn retry_a_list_of_fitters(example: Example) {
+  Example { sue, sam, .. } = example
+  tag = sue.get("/actors/1/fitters").header("etag")
+  retrying = sue.with_header("if-match", tag).with_header("idempotency-key", "f1")
+  expect assign_fitters(retrying, 1, [3, 4]).status() == 204
+  expect assign_fitters(sam, 1, [3, 5]).status() == 204
+  expect assign_fitters(retrying, 1, [3, 4]).status() == 204
+  expect sue.get("/actors/1/fitters").json_at("fitters")
+    == `[{"id":3,"name":"Fay"},{"id":5,"name":"Hal"}]`
+}
+
+// Returns Fay, with her new token.
+fn revoke_and_replace_fays_token(example: Example) -> TestClient {
+  expect admin().delete("/accounts/3/token").status() == 204
+  expect example.fay.get("/actors/1/measurements").status() == 401
+  report = example.show.get("quick-changes")
+  for end in ["from", "to"] {
+    expect report.json_at("items.0.{end}.fitter") == `{"id":3,"name":"Fay"}`
+  }
+
+  fay = with_token("Fay", admin().post("/accounts/3/token", "").text_at("token"))
+  expect measurements_of_ann(fay) == [("waist", 710)]
+  fay
+}
+
+fn hand_the_gown_to_bo(example: Example) {
+  show = example.show
+  expect refusal(show.patch("assignments", recasting(99))) == "handover_too_quick"
+  expect show.assignments() == [(1, 1, 1), (2, 1, 2)] and show.cue_times() == [(1, 1, 0, 270)]
+
+  expect show.patch("assignments", recasting(100)).status() == 204
+  expect show.assignments() == [(1, 1, 1), (2, 2, 1)] and show.cue_times() == [(2, 2, 450, 600)]
+  report = show.get("quick-changes")
+  expect report.int_at("items.size") == 1 and report.text_at("items.0.kind") == "handover"
+  expect report.int_at("items.0.needed_seconds") == 150 and show.spares() == [0]
+  expect report.json_at("items.0.to.fitter") == "null"
+}
+
+// Ann leaves the Duel and stays to the end of the Ball, and Bo enters the Duel late in her gown.
+fn recasting(late: Int) -> Text {
+  [
+    `{"remove":[{"scene_id":2,"actor_id":1,"garment_id":2}],`,
+    `"add":[{"scene_id":2,"actor_id":2,"garment_id":1}],`,
+    `"clear_cues":[{"scene_id":1,"actor_id":1}],`,
+    `"set_cues":[{"scene_id":2,"actor_id":2,"enters_late_seconds":`,
+  ].join("") + "{late}}]}"
+}
+
+fn try_to_be_in_two_places(example: Example) {
+  show = example.show
+  longer_ball = show.patch("scenes/1", `{"ends":451}`)
+  expect refusal(longer_ball) == "garment_on_two_actors"
+  expect longer_ball.text_at("error")
+    == "garment 1 would be on actor 1 in scene 1 and actor 2 in scene 2 at once"
+
+  expect show.add_scene("Aside", 100, 200) == 3
+  aside = show.assign([(3, 1, 2)])
+  expect refusal(aside) == "actor_in_two_scenes"
+  expect aside.text_at("error") == "actor 1 would be in scenes 1 and 3 at once"
+}
+
+// The limits on text count characters, and "é" takes two bytes.
+fn reach_the_limits(dee: TestClient, fay: TestClient) {
+  for (excess, status) in [(0, 204), (1, 400)] {
+    expect measure(fay, "train", 10_000 + excess).status() == status
+  }
+
+  for (excess, status) in [(0, 201), (1, 400)] {
+    note = json.object().put("text", "é".repeat(5_000 + excess))
+    expect fay.post("/actors/1/notes", note.finish()).status() == status
+    actor = json.object().put("name", "é".repeat(200 + excess))
+    expect dee.post("/actors", actor.finish()).status() == status
+  }
+}

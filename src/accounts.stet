@@ -10,14 +10,14 @@ import ./routes
 import ./wire { Name, Paging }
 
 pub fn add_routes(edit router: http.Router<Text>) {
-  routes.query(edit router, "GET /accounts", list_accounts)
-  routes.change(edit router, "POST /accounts", add_account)
-  routes.change(edit router, "DELETE /accounts/:id/token", revoke_token)
+  routes.add_read(edit router, "GET /accounts", list_accounts)
+  routes.add_write(edit router, "POST /accounts", add_account)
+  routes.add_write(edit router, "DELETE /accounts/:id/token", revoke_token)
 }
 
 // A token is never stored, so a retry can't be sent the same one. It gets a new one.
 pub fn add_new_token_route(edit router: http.Router<Text>) {
-  routes.change(edit router, "POST /accounts/:id/token", replace_token, key: :ignored)
+  routes.add_write(edit router, "POST /accounts/:id/token", replace_token, key: :ignored)
 }
 
 data Account is Json, Row { id: Int, name: Text, role: Role, has_token: Bool }

@@ -9,9 +9,9 @@ import ./routes
 import ./wire { Added, Name, Paging }
 
 pub fn add_routes(edit router: http.Router<Text>) {
-  routes.query(edit router, "GET /actors", list_actors)
-  routes.change(edit router, "POST /actors", add_actor)
-  routes.change(edit router, "PATCH /actors/:id", rename_actor)
+  routes.add_read(edit router, "GET /actors", list_actors)
+  routes.add_write(edit router, "POST /actors", add_actor)
+  routes.add_write(edit router, "PATCH /actors/:id", rename_actor)
 }
 
 data Actor is Json, Row { id: Int, name: Text }

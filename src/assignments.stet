@@ -11,9 +11,9 @@ import ./routes
 import ./wire { Paging }
 
 pub fn add_routes(edit router: http.Router<Text>) {
-  routes.query(edit router, "GET /productions/:production/assignments", list_assignments)
+  routes.add_read(edit router, "GET /productions/:production/assignments", list_assignments)
   router.with(http.Options { max_body: 1 << 20 }, group => {
-    routes.change(edit group, "PATCH /productions/:production/assignments", edit_assignments)
+    routes.add_write(edit group, "PATCH /productions/:production/assignments", edit_assignments)
   })
 }
 

@@ -10,7 +10,7 @@ import ./timing { Seconds }
 import ./wire { Paging }
 
 pub fn add_routes(edit router: http.Router<Text>) {
-  routes.query(edit router, "GET /productions/:production/cues", list_cues)
+  routes.add_read(edit router, "GET /productions/:production/cues", list_cues)
 }
 
 // An actor has at most one cue in a scene.

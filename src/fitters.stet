@@ -10,8 +10,8 @@ import ./access { Member, Role, Supervisor }
 import ./routes
 
 pub fn add_routes(edit router: http.Router<Text>) {
-  routes.query(edit router, "GET /actors/:actor/fitters", list_fitters)
-  routes.change(edit router, "PUT /actors/:actor/fitters", set_fitters)
+  routes.add_read(edit router, "GET /actors/:actor/fitters", list_fitters)
+  routes.add_write(edit router, "PUT /actors/:actor/fitters", set_fitters)
 }
 
 data Fitter is Json, Row { id: Int, name: Text }

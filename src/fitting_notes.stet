@@ -14,10 +14,14 @@ import ./wire { Added, Paging }
 pub fn add_routes(edit router: http.Router<Text>) {
   // Nothing of these requests or their replies is kept for a retry.
   router.with(http.Options { sensitive: true }, group => {
-    routes.query(edit group, "GET /actors/:actor/notes", list_notes)
-    routes.change(edit group, "POST /actors/:actor/notes", add_note)
-    routes.change(edit group, "DELETE /actors/:actor/notes/:id", delete_note)
-    routes.query(edit group, "GET /productions/:production/garments/:id/notes", list_garment_notes)
+    routes.add_read(edit group, "GET /actors/:actor/notes", list_notes)
+    routes.add_write(edit group, "POST /actors/:actor/notes", add_note)
+    routes.add_write(edit group, "DELETE /actors/:actor/notes/:id", delete_note)
+    routes.add_read(
+      edit group,
+      "GET /productions/:production/garments/:id/notes",
+      list_garment_notes,
+    )
   })
 }
 

@@ -12,10 +12,10 @@ import ./timing { Seconds }
 import ./wire { Added, Name, Paging }
 
 pub fn add_routes(edit router: http.Router<Text>) {
-  routes.query(edit router, "GET /productions/:production/garments", list_garments)
-  routes.change(edit router, "POST /productions/:production/garments", add_garment)
-  routes.change(edit router, "PATCH /productions/:production/garments/:id", edit_garment)
-  routes.change(edit router, "DELETE /productions/:production/garments/:id", cut_garment)
+  routes.add_read(edit router, "GET /productions/:production/garments", list_garments)
+  routes.add_write(edit router, "POST /productions/:production/garments", add_garment)
+  routes.add_write(edit router, "PATCH /productions/:production/garments/:id", edit_garment)
+  routes.add_write(edit router, "DELETE /productions/:production/garments/:id", cut_garment)
 }
 
 data Garment is Json, Row {

@@ -67,7 +67,7 @@ claim never uses access.next_note_id except [fitting_notes.add_note]
 
 fn add_routes(edit router: http.Router<Text>) {
   // Every route but /healthz refuses a name in its query that it doesn't take.
-  claim never uses http.Router.adds except [routes.query, routes.change, http.Router.health]
+  claim never uses http.Router.adds except [routes.add_read, routes.add_write, http.Router.health]
 
   add_routes_that_take_retries(edit router)
   accounts.add_new_token_route(edit router)
@@ -77,7 +77,7 @@ fn add_routes(edit router: http.Router<Text>) {
 fn add_routes_that_take_retries(edit router: http.Router<Text>) {
   // Each write heeds an Idempotency-Key. Even a PUT or a DELETE has to, or its retry would undo
   // what was saved in between.
-  claim before routes.change(_, _, _, key) { key != :ignored }
+  claim before routes.add_write(_, _, _, key) { key != :ignored }
   claim never uses http.Router.ignore_idempotency_keys
 
   accounts.add_routes(edit router)

@@ -11,9 +11,9 @@ import ./wire { Name, Paging }
 pub fn add_routes(edit router: http.Router<Text>) {
   // Nothing of these requests or their replies is kept for a retry.
   router.with(http.Options { sensitive: true }, group => {
-    routes.query(edit group, "GET /actors/:actor/measurements", list_measurements)
-    routes.change(edit group, "PUT /actors/:actor/measurements/:name", set_measurement)
-    routes.change(edit group, "DELETE /actors/:actor/measurements/:name", delete_measurement)
+    routes.add_read(edit group, "GET /actors/:actor/measurements", list_measurements)
+    routes.add_write(edit group, "PUT /actors/:actor/measurements/:name", set_measurement)
+    routes.add_write(edit group, "DELETE /actors/:actor/measurements/:name", delete_measurement)
   })
 }
 

@@ -9,9 +9,9 @@ import ./routes
 import ./wire { Added, Name, Paging }
 
 pub fn add_routes(edit router: http.Router<Text>) {
-  routes.query(edit router, "GET /productions", list_productions)
-  routes.change(edit router, "POST /productions", add_production)
-  routes.change(edit router, "PATCH /productions/:id", rename_production)
+  routes.add_read(edit router, "GET /productions", list_productions)
+  routes.add_write(edit router, "POST /productions", add_production)
+  routes.add_write(edit router, "PATCH /productions/:id", rename_production)
 }
 
 data Production is Json, Row { id: Int, name: Text }

@@ -13,7 +13,7 @@ import ./rules
 import ./timing { Appearance, Change, Garment, Kind, Seconds }
 
 pub fn add_routes(edit router: http.Router<Text>) {
-  routes.query(edit router, "GET /productions/:production/quick-changes", list_quick_changes)
+  routes.add_read(edit router, "GET /productions/:production/quick-changes", list_quick_changes)
 }
 
 // A page is measured in names, since a change may have 1 garment or 200. Only an unusually large

@@ -1,24 +1,25 @@
-// The two kinds of route. They take the steps of the library's `query` and `change`, apart from
-// `enter`, which no caller here has. They also refuse a name in the query that the handler doesn't
-// read, and remember the key of a write that was refused.
+// Adds the two kinds of route. They stand in for the server library's `query` and `change`, which
+// have no setting to refuse an unknown name in a URL or to remember a refused write's key.
+//
+// The library would also call `Caller.enter`, a hook that runs before a request's transaction, as
+// for a rate limit. No caller in access.stet has one, so call it here if you give them one.
 import error
 import serving
-import type_parts
-import url
 import server/db { ForAdmit, Tx }
 import server/http { Call, Input, Reply }
 import server/kept_replies
 import server/marks
-import server/owned
 import server/repeats
 import server/row_ids
 import server/verbs { Caller }
+import ./query_names { TakesNames, checked_inputs }
 import ./refused_keys
+import ./route_literal { Route }
 
 // W is the handler's first parameter, and `..A` stands for those that are read from the request.
 
 // The handler sees the database as it was at one moment, and can't write.
-pub fn query<W: Caller<Text>, A: record of Input + Queried, R: Reply>(
+pub fn add_read<W: Caller<Text>, A: record of Input + TakesNames, R: Reply>(
   edit router: http.Router<Text>,
   route: Route<http.Reads, W, A>,
   handler: readonly fn(W, edit Tx, ..A) -> R fails error.Error allowing serving.Reads,
@@ -29,14 +30,14 @@ pub fn query<W: Caller<Text>, A: record of Input + Queried, R: Reply>(
     route.planned,
     call => db.snapshot(tx => {
       caller = admit<W>(call, edit tx)
-      handler(caller, edit tx, ..inputs<W.By, A>(call)).respond()
+      handler(caller, edit tx, ..checked_inputs<W.By, A>(call)).respond()
     }),
     before_body: call => admit_alone<W>(call),
   )
 }
 
 // The handler is one transaction. To refuse the request it has to fail, which undoes all it did.
-pub fn change<W: Caller<Text>, A: record of Input + Queried, R: Reply + Owned + row_ids.Searchable>(
+pub fn add_write<W: Caller<Text>, A: record of Input + TakesNames, R: Reply + Owned + row_ids.Searchable>(
   edit router: http.Router<Text>,
   route: Route<http.Writes, W, A>,
   handler: pure fn(W, edit Tx, ..A) -> R fails error.Error allowing marks.InTx,
@@ -50,14 +51,14 @@ pub fn change<W: Caller<Text>, A: record of Input + Queried, R: Reply + Owned + 
     call => once<W, A, R>(
       call,
       use,
-      (caller, tx) => handler(caller, edit tx, ..inputs<W.By, A>(call)),
+      (caller, tx) => handler(caller, edit tx, ..checked_inputs<W.By, A>(call)),
     ),
     before_body: call => admit_alone<W>(call),
   )
 }
 
 // Runs a write, unless its key has been used for one that was saved or refused.
-fn once<W: Caller<Text>, A: record of Input + Queried, R: Reply + Owned + row_ids.Searchable>(
+fn once<W: Caller<Text>, A: record of Input + TakesNames, R: Reply + Owned + row_ids.Searchable>(
   call: Call<W.By>,
   use: repeats.Use,
   write: marks.ChangeBy<W, Tx, R>,
@@ -107,7 +108,7 @@ fn attempt<W: Caller<Text>, R: Owned>(
 }
 
 // Returns none if the key is unused, and so is now this transaction's.
-fn answer_to_repeat<W: Caller<Text>, A: record of Input + Queried, R: row_ids.Searchable>(
+fn answer_to_repeat<W: Caller<Text>, A: record of Input + TakesNames, R: row_ids.Searchable>(
   call: Call<W.By>,
   edit tx: Tx,
   earlier: repeats.Earlier,
@@ -124,7 +125,7 @@ fn answer_to_repeat<W: Caller<Text>, A: record of Input + Queried, R: row_ids.Se
     :different(conflict) => {
       // A 403 or a 400 comes first.
       _ = admit<W>(call, edit tx)
-      _ = inputs<W.By, A>(call)
+      _ = checked_inputs<W.By, A>(call)
       fail conflict
     }
     :running => fail repeats.still_running()
@@ -148,59 +149,4 @@ fn admit<W: Caller<Text>>(call: Call<W.By>, edit tx: Tx) -> W {
 // Someone who may not use the route is told that, even if their body is too large.
 fn admit_alone<W: Caller<Text>>(call: Call<W.By>) {
   _ = W.Tx.by_itself(own => W.admit(call.verified(), call.inputs<W.Given>(), edit own))
-}
-
-// ## Names in a query
-
-fn inputs<B, A: record of Input + Queried>(call: Call<B>) -> A {
-  var known = List<Str>()
-  for _part<F> in A { known.extend(F.query_names()) }
-
-  (_, sent) = call.request.target().cut('?')
-  for param in url.parse_query(sent else "") {
-    if not known.has(param.name) {
-      fail error.with_field(
-        error.bad_request("isn't a known field", code: "unknown_name"),
-        param.name,
-      )
-    }
-  }
-
-  call.inputs<A>()
-}
-
-// A handler's parameter, and the names that it reads from the query.
-pub trait Queried {
-  query_names() -> List<Str> { [] }
-}
-
-pub owned.Wanted<most> is Queried {
-  fn query_names() -> List<Str> { ["after", "limit"] }
-}
-
-every record of Any is Queried {
-  fn query_names() -> List<Str> {
-    var names = List<Str>()
-    if Self.facts.has_line<http.Query>() {
-      for part in Self { names.push(part.name) }
-    }
-
-    names
-  }
-}
-
-every other type is Queried {}
-
-// ## What a route is made of
-
-// A method and a path, as in "GET /actors/:id". It doesn't compile unless each `:name` is read.
-pub type Route<V, W: Caller<Text>, A> { planned: read http.Planned<V, W.By> }
-
-pub Route<V: http.Verb, W: Caller<Text>, A: record of Input> is FromLiteral<()> {
-  fn plan(pieces: [Str], _known: [type_parts.Nothing?]) -> http.Planned<V, W.By>
-      fails type_parts.Refused {
-    http.plan<V, Text, W.By>(pieces[0], W.checks, http.taken_by<A>, http.taken_by<W.Given>, W.role)
-  }
-
-  fn fill(plan: http.Planned<V, W.By>, .._holes: ()) -> Route<V, W, A> { Route { planned: plan } }
 }

@@ -12,10 +12,10 @@ import ./timing { Seconds }
 import ./wire { Added, Name, Paging }
 
 pub fn add_routes(edit router: http.Router<Text>) {
-  routes.query(edit router, "GET /productions/:production/scenes", list_scenes)
-  routes.change(edit router, "POST /productions/:production/scenes", add_scene)
-  routes.change(edit router, "PATCH /productions/:production/scenes/:id", edit_scene)
-  routes.change(edit router, "DELETE /productions/:production/scenes/:id", cut_scene)
+  routes.add_read(edit router, "GET /productions/:production/scenes", list_scenes)
+  routes.add_write(edit router, "POST /productions/:production/scenes", add_scene)
+  routes.add_write(edit router, "PATCH /productions/:production/scenes/:id", edit_scene)
+  routes.add_write(edit router, "DELETE /productions/:production/scenes/:id", cut_scene)
 }
 
 data Scene is Json, Row { id: Int, name: Text, starts: Seconds, ends: Seconds }

@@ -6,8 +6,8 @@ import json { Json }
 import keys
 import sql { Row }
 import server/auth
-import server/db { Tx }
-import server/http { SignedIn }
+import server/db { ForAdmit, Tx }
+import server/http { Call, SignedIn }
 import server/row
 import server/tables
 import server/verbs { NoDatabase }
@@ -41,7 +41,18 @@ pub fn sign_in(request: http.SignInRequest, admin_token: keys.Key) -> auth.SignI
 }
 
 // ## Callers
-// A handler's first parameter is one of these.
+// A handler's first parameter is one of the types below.
+
+// Returns the request's caller as a W, or fails if they aren't one.
+pub fn admit<W: verbs.Caller<Text>>(call: Call<W.By>, edit tx: Tx) -> W {
+  W.Tx.within(edit tx, own => W.admit(call.verified(), call.inputs<W.Given>(), edit own))
+}
+
+// Makes that check before a body is read, so that someone who may not use the route is told that,
+// even if their body is too large.
+pub fn admit_alone<W: verbs.Caller<Text>>(call: Call<W.By>) {
+  _ = W.Tx.by_itself(own => W.admit(call.verified(), call.inputs<W.Given>(), edit own))
+}
 
 // Hands out tokens. That isn't the supervisor's job, because whoever issues a fitter's token could
 // use it to read measurements.

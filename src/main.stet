@@ -32,8 +32,8 @@ import ./scenes
 // Nothing is written once a plan has been read, so the plan that's checked is the one that's saved.
 claim before Db.write() inside db.wrapped { not plan.load called }
 
-// No handler goes on to succeed after `plan.revise` has refused its edit. `routes.once` may then
-// commit the record of a refused key.
+// No handler goes on to succeed after `plan.revise` has refused its edit. `retries.write_once` may
+// then commit the record of a refused key.
 claim before Db.commit(_) inside db.transaction, db.Database.migrate {
   plan.revise never failed or db.wrapped failed _
 }

@@ -37,7 +37,8 @@ pub fn add_read<W: Caller<Text>, A: record of Input + TakesNames, R: Reply>(
   )
 }
 
-// The handler is one transaction. To refuse the request it has to fail, which undoes all it did.
+// The handler is one transaction, which is rolled back if it fails. Returning a 4xx or a 5xx counts
+// as failing with that status, and the rest of that response is dropped.
 pub fn add_write<W: Caller<Text>, A: record of Input + TakesNames, R: Reply + Owned + row_ids.Searchable>(
   edit router: http.Router<Text>,
   route: Route<http.Writes, W, A>,
@@ -70,9 +71,10 @@ fn run_write<W: Caller<Text>, A: record of Input + TakesNames, R: Reply + Owned 
     edit tx,
     (edit same: Tx) => handler(caller, edit same, ..checked_inputs<W.By, A>(call)),
   )
-  retries.Outcome {
-    shown: kept_replies.rows_shown(reply),
-    response: reply.respond(),
-    rank: caller.rank(),
-  }
+  shown = kept_replies.rows_shown(reply)
+  response = reply.respond()
+
+  // Only a failure rolls the transaction back.
+  if response.status >= 400 { fail error.new(response.status) }
+  retries.Outcome { response, shown, rank: caller.rank() }
 }

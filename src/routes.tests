@@ -1,9 +1,12 @@
 import keys
 import tasks
+import server/db { Schema }
 import server/scenarios { TestClient, anonymous, kill, move_clock, start }
 import server/test_db
+import ./accounts
+import ./database
 import ./harness {
-  Example, admin, assign_fitters, fake_keys, measure, measurements_of_ann, readme_example,
+  Example, admin, assign_fitters, fake_keys, hire, measure, measurements_of_ann, readme_example,
   run_server, send_behind, with_server,
 }
 
@@ -187,6 +190,53 @@ test "someone who may not use a route is told that, whatever names they send" {
       without = sample.send(client).status()
       expect with_name == if without == 403 { 403 } else { 400 }
       if who == sample.who { expect without < 300 }
+    }
+  })
+}
+
+// ## A handler that returns its refusal
+// None of the register's does, so these tests have a server of their own.
+
+fn add_actor_and_reply(editor: access.ActorEditor, edit tx: Tx, status: Int) -> http.Response {
+  tx.execute("insert into {access.actors_to_edit(editor)} (name) values ('Ann')")
+  http.json(u16(status), "\{}")
+}
+
+fn serve_careless_route() {
+  admin_token = Keys.get("ADMIN_TOKEN") else panic("the harness gives one")
+  with db.Db = db.open_from_settings(db.all_read_committed()) {
+    http.serve(
+      "127.0.0.1",
+      8090,
+      http.Config {},
+      request => access.sign_in(request, admin_token),
+      http.json_errors,
+      router => {
+        accounts.add_routes(edit router)
+        add_write(edit router, "POST /careless/:status", add_actor_and_reply)
+      },
+    )
+  }
+}
+
+fn careless_main() -> u8 {
+  serve_careless_route() catch _ { return 1 }
+  0
+}
+
+test "a handler that returns a 4xx or a 5xx is rolled back, as if it had failed"
+    with Keys, keys.KeyChecks = fake_keys() {
+  (status, has_key) = (each(400, 404, 409, 412, 500), each(false, true))
+  test_db.run(careless_main, database.Migrations.steps, () => {
+    dee = under(if has_key { "k" } else { "" }, hire("Dee", "designer").client)
+    refused = dee.post("/careless/{status}", "")
+    expect refused.status() == status and test_db.rows("select name from actor").is_empty()
+
+    corrected = dee.post("/careless/201", "")
+    if has_key and status is 404 | 409 | 412 {
+      expect is_already_refused(corrected) and test_db.rows("select name from actor").is_empty()
+    } else {
+      expect corrected.status() == 201 and test_db.rows("select name from actor").size == 1
     }
   })
 }

@@ -1,5 +1,5 @@
 import server/scenarios { anonymous }
-import ./harness { admin, hire, with_server, with_token }
+import ./harness { Cast, admin, hire, hire_with_id, new_cast, with_server, with_token }
 
 with scenarios
 
@@ -10,7 +10,7 @@ test "only the administrator adds accounts" {
     expect with_token("stranger", "a token that nobody issued").post("/accounts", body).status()
       == 401
     for role in ["designer", "fitter", "supervisor"] {
-      expect hire(role, role).client.post("/accounts", body).status() == 403
+      expect hire(role, role).post("/accounts", body).status() == 403
     }
 
     expect admin().post("/accounts", body).status() == 201
@@ -26,12 +26,12 @@ test "an account needs a name and a known role" {
 
 test "a new token ends the last one, and a revoked one stops working" {
   with_server(() => {
-    fay = hire("Fay", "fitter")
-    path = "/accounts/{fay.id}/token"
-    expect fay.client.get("/accounts").status() == 200
+    (fay_id, fay) = hire_with_id("Fay", "fitter")
+    path = "/accounts/{fay_id}/token"
+    expect fay.get("/accounts").status() == 200
 
     renewed = with_token("Fay", admin().post(path, "").text_at("token"))
-    expect fay.client.get("/accounts").status() == 401
+    expect fay.get("/accounts").status() == 401
     expect renewed.get("/accounts").json_at("items")
       == `[{"id":1,"name":"Fay","role":"fitter","has_token":true}]`
 
@@ -44,8 +44,8 @@ test "a new token ends the last one, and a revoked one stops working" {
 
 test "a supervisor can't get a fitter's token" {
   with_server(() => {
-    (fay, sue) = (hire("Fay", "fitter"), hire("Sue", "supervisor"))
-    expect sue.client.post("/accounts/{fay.id}/token", "").status() == 403
-    expect sue.client.delete("/accounts/{fay.id}/token").status() == 403
+    Cast { sue, fay_id, .. } = new_cast()
+    expect sue.post("/accounts/{fay_id}/token", "").status() == 403
+    expect sue.delete("/accounts/{fay_id}/token").status() == 403
   })
 }

@@ -5,8 +5,8 @@ with scenarios
 
 test "designers and supervisors add and rename actors, and fitters only see them" {
   with_server(() => {
-    (dee, sue) = (hire("Dee", "designer").client, hire("Sue", "supervisor").client)
-    fay = hire("Fay", "fitter").client
+    (dee, sue) = (hire("Dee", "designer"), hire("Sue", "supervisor"))
+    fay = hire("Fay", "fitter")
     id = dee.post("/actors", `{"name":"An"}`).int_at("id")
     expect sue.post("/actors", `{"name":"Bo"}`).status() == 201
     expect sue.patch("/actors/{id}", `{"name":"Ann"}`).status() == 204

@@ -50,7 +50,7 @@ test "only a designer assigns, and only the production's own scenes and garments
     }
 
     for role in ["fitter", "supervisor"] {
-      expect hire(role, role).client.patch(show.path("assignments"), `{}`).status() == 403
+      expect hire(role, role).patch(show.path("assignments"), `{}`).status() == 403
     }
 
     expect show.assignments().is_empty()

@@ -4,7 +4,9 @@ import server/db { Schema }
 import server/scenarios { Reply, anonymous }
 import server/test_db
 import ./database
-import ./harness { Fitting, Show, admin, fake_keys, hire, new_fitting, new_show, with_server }
+import ./harness {
+  Cast, Show, admin, ball_id, coat_id, duel_id, fake_keys, hire, new_show, readme_plan, with_server,
+}
 import ./main
 
 with scenarios
@@ -101,12 +103,12 @@ test "all staff list cues, and nobody else" {
   with_server(() => {
     show = new_show()
     for role in ["fitter", "supervisor"] {
-      expect hire(role, role).client.get(show.path("cues")).status() == 200
+      expect hire(role, role).get(show.path("cues")).status() == 200
     }
 
     expect admin().get(show.path("cues")).status() == 403
     expect anonymous().get(show.path("cues")).status() == 401
-    expect show.designer.get("/productions/99/cues").status() == 404
+    expect show.caller.get("/productions/99/cues").status() == 404
   })
 }
 
@@ -143,7 +145,7 @@ test "a production that was stored before there were cues is timed as it was, an
     insert into assignment values (1, 1, 1, 1, 0, 300), (1, 2, 2, 1, 330, 600)
     """
   test_db.run(main.main, database.Migrations.steps[..11], inserts: [old_rows], () => {
-    show = Show { id: 1, designer: hire("Dee", "designer").client }
+    show = Show { id: 1, caller: hire("Dee", "designer") }
     expect changes(show) == [(2, 300, 330, 30, 30)] and show.cue_times().is_empty()
     expect refusal(show.patch("scenes/2", `{"starts":329}`)) == "handover_too_quick"
     expect show.cue([(1, 1, 0, 100)]).status() == 204
@@ -154,10 +156,8 @@ test "a production that was stored before there were cues is timed as it was, an
 
 test "the cases that cues were asked for with, which go on from the example in README.md" {
   with_server(() => {
-    Fitting { show, sue, ann, bo, fay, .. } = new_fitting()
-    (ball, duel) = (show.add_scene("Ball", 0, 300), show.add_scene("Duel", 400, 600))
-    (gown, coat) = (show.add_garment("Gown", 60, 90), show.add_garment("Coat", 10, 20))
-    expect show.assign([(ball, ann, gown), (duel, ann, coat)]).status() == 204
+    Cast { show, sue, fay, gil_id, ann, .. } = readme_plan()
+    (ball, duel, coat, bo) = (ball_id, duel_id, coat_id, show.add_fitted_actor("Bo", sue, gil_id))
 
     // Leaving early and coming on late make time for a change.
     expect refusal(show.patch("scenes/{duel}", `{"starts":300}`)) == "change_too_quick"
@@ -209,7 +209,7 @@ test "the cases that cues were asked for with, which go on from the example in R
     // Cues go with a scene, and stay without their assignments.
     expect show.delete("scenes/{ghost}").status() == 204
     expect show.assign([], remove: hats).status() == 204
-    fays = Show { id: show.id, designer: fay.client }
+    fays = show.called_by(fay)
     four = [(ball, ann, 0, 210), (duel, ann, 300, 340), (duel, bo, 370, 600), (duel, cy, 365, 600)]
     expect fays.cue_times() == four and fays.cue_times("?actor_id={ann}") == four[..2]
 
@@ -217,7 +217,7 @@ test "the cases that cues were asked for with, which go on from the example in R
     expect show.cue([(duel, cy, -1, 0)]).status() == 400
     expect show.cue([(duel, cy, 1, 0), (duel, cy, 2, 0)]).status() == 400
     expect show.cue([(duel, 99, 0, 0)]).status() == 404
-    expect Show { id: show.id, designer: sue }.cue([(duel, cy, 1, 0)]).status() == 403
+    expect show.called_by(sue).cue([(duel, cy, 1, 0)]).status() == 403
     expect show.cue([], clear: [(ball, bo)]).status() == 204
     expect fays.cue_times() == four
   })

@@ -6,8 +6,8 @@ import server/scenarios { Reply, TestClient, anonymous, kill, start }
 import server/test_db
 import ./database
 import ./harness {
-  Fitting, admin, assign_fitters, fake_keys, hire, new_fitting, new_show, run_server, send_behind,
-  with_server,
+  Cast, admin, assign_fitters, coat_id, fake_keys, gown_id, hire, hire_with_id, new_cast,
+  readme_example, run_server, send_behind, with_server,
 }
 import ./main
 
@@ -15,37 +15,37 @@ with scenarios
 
 test "a note may be about a garment, and outlasts it" {
   with_server(() => {
-    Fitting { show, ann, fay, .. } = new_fitting()
+    Cast { show, fay, ann, .. } = new_cast()
     (path, coat) = ("/actors/{ann}/notes", show.add_garment("Coat", 10, 20))
-    id = fay.client.post(path, `{"garment_id":1,"text":"Take the waist in to 71 cm"}`).int_at("id")
-    expect fay.client.post(path, `{"garment_id":99,"text":"Hem"}`).status() == 404
-    expect fay.client.post(path, `{"text":""}`).status() == 400
-    expect fay.client.get(path).int_at("items.0.garment_id") == coat
+    id = fay.post(path, `{"garment_id":1,"text":"Take the waist in to 71 cm"}`).int_at("id")
+    expect fay.post(path, `{"garment_id":99,"text":"Hem"}`).status() == 404
+    expect fay.post(path, `{"text":""}`).status() == 400
+    expect fay.get(path).int_at("items.0.garment_id") == coat
 
     expect show.delete("garments/{coat}").status() == 204
-    listed = fay.client.get(path)
+    listed = fay.get(path)
     expect listed.json_at("items.0.garment_id") == "null"
     expect listed.text_at("items.0.text") == "Take the waist in to 71 cm"
 
-    expect fay.client.delete("{path}/{id}").status() == 204
-    expect fay.client.get(path).int_at("items.size") == 0
+    expect fay.delete("{path}/{id}").status() == 204
+    expect fay.get(path).int_at("items.size") == 0
   })
 }
 
 test "a note is kept if its garment is cut while it's being saved"
     with Keys, keys.KeyChecks = fake_keys() {
   run_server(() => {
-    Fitting { show, ann, fay, .. } = new_fitting()
+    Cast { show, dee, fay, ann, .. } = new_cast()
     (path, coat) = ("/actors/{ann}/notes", show.add_garment("Coat", 10, 20))
-    _ = tasks.map_index(8, _ => fay.client.get("/actors"))  // This opens more connections.
+    _ = tasks.map_index(8, _ => fay.get("/actors"))  // This opens more connections.
     (note, cut) = send_behind(
       ["lock table note_counter in share mode"],
-      fay.client.new_request("POST", path, `{"garment_id":1,"text":"Hem"}`),
-      show.designer.new_request("DELETE", show.path("garments/{coat}"), ""),
+      fay.new_request("POST", path, `{"garment_id":1,"text":"Hem"}`),
+      dee.new_request("DELETE", show.path("garments/{coat}"), ""),
     )
 
     expect note.reply.status() == 201 and cut.reply.status() == 204
-    listed = fay.client.get(path)
+    listed = fay.get(path)
     expect listed.text_at("items.0.text") == "Hem"
       and listed.json_at("items.0.garment_id") == "null"
   })
@@ -53,52 +53,54 @@ test "a note is kept if its garment is cut while it's being saved"
 
 test "only an actor's current fitters reach the notes" {
   with_server(() => {
-    Fitting { show, sue, ann, bo, fay, fin } = new_fitting()
+    Cast { show, dee, sue, fay, gil, gil_id, ann, .. } = new_cast()
+    bo = show.add_fitted_actor("Bo", sue, gil_id)
     path = "/actors/{ann}/notes"
-    id = fay.client.post(path, `{"text":"Waist 71 cm"}`).int_at("id")
-    expect fin.client.get("/actors/{bo}/notes").int_at("items.size") == 0
-    expect fin.client.delete("/actors/{bo}/notes/{id}").status() == 404
+    id = fay.post(path, `{"text":"Waist 71 cm"}`).int_at("id")
+    expect gil.get("/actors/{bo}/notes").int_at("items.size") == 0
+    expect gil.delete("/actors/{bo}/notes/{id}").status() == 404
 
-    expect assign_fitters(sue, ann, [fin.id]).status() == 204
-    for outsider in [admin(), sue, show.designer, fay.client] {
+    expect assign_fitters(sue, ann, [gil_id]).status() == 204
+    for outsider in [admin(), sue, dee, fay] {
       expect outsider.get(path).status() == 403
       expect outsider.post(path, `{"text":"Hem"}`).status() == 403
       expect outsider.delete("{path}/{id}").status() == 403
     }
 
-    expect fin.client.get(path).text_at("items.0.text") == "Waist 71 cm"
+    expect gil.get(path).text_at("items.0.text") == "Waist 71 cm"
   })
 }
 
 test "a retry doesn't add a note twice" {
   with_server(() => {
-    Fitting { ann, fay, .. } = new_fitting()
-    (path, retrying) = ("/actors/{ann}/notes", fay.client.with_header("idempotency-key", "k"))
+    Cast { fay, ann, .. } = new_cast()
+    (path, retrying) = ("/actors/{ann}/notes", fay.with_header("idempotency-key", "k"))
     expect retrying.post(path, `{"text":"Hem"}`).status() == 201
     expect retrying.post(path, `{"text":"Hem"}`).text_at("code") == "already_done"
-    expect fay.client.get(path).int_at("items.size") == 1
+    expect fay.get(path).int_at("items.size") == 1
   })
 }
 
 test "each actor's notes are numbered apart, and no id is used twice" {
   with_server(() => {
-    Fitting { ann, bo, fay, fin, .. } = new_fitting()
+    Cast { show, sue, fay, gil, gil_id, ann, .. } = new_cast()
+    bo = show.add_fitted_actor("Bo", sue, gil_id)
     (anns, bos) = ("/actors/{ann}/notes", "/actors/{bo}/notes")
-    expect fay.client.post(anns, `{"text":"Hem"}`).int_at("id") == 1
-    expect fin.client.post(bos, `{"text":"Cuffs"}`).int_at("id") == 1
+    expect fay.post(anns, `{"text":"Hem"}`).int_at("id") == 1
+    expect gil.post(bos, `{"text":"Cuffs"}`).int_at("id") == 1
 
-    expect fin.client.delete("{bos}/1").status() == 204
-    expect fay.client.get(anns).text_at("items.0.text") == "Hem"
-    expect fin.client.post(bos, `{"text":"Collar"}`).int_at("id") == 2
+    expect gil.delete("{bos}/1").status() == 204
+    expect fay.get(anns).text_at("items.0.text") == "Hem"
+    expect gil.post(bos, `{"text":"Collar"}`).int_at("id") == 2
   })
 }
 
 test "notes that are written at once each get an id" {
   with_server(() => {
-    Fitting { sue, ann, fay, fin, .. } = new_fitting()
-    expect assign_fitters(sue, ann, [fay.id, fin.id]).status() == 204
+    Cast { sue, fay, gil, fay_id, gil_id, ann, .. } = new_cast()
+    expect assign_fitters(sue, ann, [fay_id, gil_id]).status() == 204
     _ = tasks.map_index(8, _ => sue.get("/actors"))  // This opens more connections.
-    fitters = [fay.client, fin.client]
+    fitters = [fay, gil]
     ids = tasks.map_index(4, i => {
       fitters[i % 2].post("/actors/{ann}/notes", `{"text":"Hem"}`).int_at("id")
     })
@@ -116,10 +118,10 @@ test "notes from before they were numbered by actor keep their ids"
     values (1, 'Hem', 1, now()), (2, 'Cuffs', 1, now()), (1, 'Collar', 1, now())
     """
   test_db.run(main.main, database.Migrations.steps[..10], inserts: [old_rows], () => {
-    fay = hire("Fay", "fitter")
-    expect assign_fitters(hire("Sue", "supervisor").client, 1, [fay.id]).status() == 204
-    expect fay.client.post("/actors/1/notes", `{"text":"Waist"}`).int_at("id") == 4
-    listed = fay.client.get("/actors/1/notes")
+    (sue, (fay_id, fay)) = (hire("Sue", "supervisor"), hire_with_id("Fay", "fitter"))
+    expect assign_fitters(sue, 1, [fay_id]).status() == 204
+    expect fay.post("/actors/1/notes", `{"text":"Waist"}`).int_at("id") == 4
+    listed = fay.get("/actors/1/notes")
     expect [0, 1, 2].map(i => listed.int_at("items.{i}.id")) == [1, 3, 4]
   })
 }
@@ -134,15 +136,15 @@ test "at that upgrade an actor goes on from their highest remaining id, and reus
     delete from fitting_note where id >= 2
     """
   test_db.run(main.main, database.Migrations.steps[..10], inserts: [old_rows], () => {
-    (sue, fay) = (hire("Sue", "supervisor").client, hire("Fay", "fitter"))
-    for actor in [1, 2] { expect assign_fitters(sue, actor, [fay.id]).status() == 204 }
-    expect write_note(fay.client, 1, none, "Waist") == 2
-    expect write_note(fay.client, 2, none, "Collar") == 1
+    (sue, (fay_id, fay)) = (hire("Sue", "supervisor"), hire_with_id("Fay", "fitter"))
+    for actor in [1, 2] { expect assign_fitters(sue, actor, [fay_id]).status() == 204 }
+    expect write_note(fay, 1, none, "Waist") == 2
+    expect write_note(fay, 2, none, "Collar") == 1
 
-    expect fay.client.delete("/actors/1/notes/2").status() == 204
+    expect fay.delete("/actors/1/notes/2").status() == 204
     kill()
     start([])
-    expect write_note(fay.client, 1, none, "Waist") == 3
+    expect write_note(fay, 1, none, "Waist") == 3
   })
 }
 
@@ -165,16 +167,9 @@ fn summary(page: Reply) -> (List<(Int, Int)>, Int) {
 
 test "a fitter looks notes up by garment" {
   with_server(() => {
-    // This is where README.md's example ends.
-    (show, sue, fay) = (new_show(), hire("Sue", "supervisor").client, hire("Fay", "fitter").client)
-    (dee, ann) = (show.designer, show.add_actor("Ann"))
-    (ball, duel) = (show.add_scene("Ball", 0, 300), show.add_scene("Duel", 350, 600))
-    (gown, coat) = (show.add_garment("Gown", 60, 90), show.add_garment("Coat", 10, 20))
-    expect show.cue([(ball, ann, 0, 30)], add: [(ball, ann, gown), (duel, ann, coat)]).status()
-      == 204
-
-    bo = show.add_actor("Bo")
-    for actor in [ann, bo] { expect assign_fitters(sue, actor, [3]).status() == 204 }
+    Cast { show, dee, sue, fay, fay_id, ann, .. } = readme_example()
+    (gown, coat) = (gown_id, coat_id)
+    bo = show.add_fitted_actor("Bo", sue, fay_id)
     (gowns, coats) = ("/productions/1/garments/1/notes", "/productions/1/garments/2/notes")
     expect summary(fay.get(coats)) == ([], 0)
 
@@ -227,48 +222,49 @@ test "a fitter looks notes up by garment" {
 
 test "a garment's list and its total only cover the actors whom the caller now fits" {
   with_server(() => {
-    Fitting { show, sue, ann, bo, fay, fin } = new_fitting()
+    Cast { show, sue, fay, gil, fay_id, gil_id, ann, .. } = new_cast()
+    bo = show.add_fitted_actor("Bo", sue, gil_id)
     coat = show.add_garment("Coat", 10, 20)
     path = show.path("garments/{coat}/notes")
-    without_notes = fay.client.get(path).body
-    for text in ["Waist 71 cm", "Hem"] { _ = write_note(fay.client, ann, coat, text) }
-    _ = write_note(fin.client, bo, coat, "Chest 104 cm")
-    expect summary(fay.client.get(path)) == ([(ann, 1), (ann, 2)], 2)
-    expect summary(fin.client.get(path)) == ([(bo, 1)], 1)
+    without_notes = fay.get(path).body
+    for text in ["Waist 71 cm", "Hem"] { _ = write_note(fay, ann, coat, text) }
+    _ = write_note(gil, bo, coat, "Chest 104 cm")
+    expect summary(fay.get(path)) == ([(ann, 1), (ann, 2)], 2)
+    expect summary(gil.get(path)) == ([(bo, 1)], 1)
 
     // A `next` would give away that there's another note.
-    expect fay.client.get("{path}?limit=2").body == fay.client.get(path).body
+    expect fay.get("{path}?limit=2").body == fay.get(path).body
 
     // Fay loses even the notes that she wrote, and the rest of a list that she had begun.
-    next = fay.client.get("{path}?limit=1").text_at("next")
-    expect assign_fitters(sue, ann, [fin.id]).status() == 204
-    expect fay.client.get(path).body == without_notes
-    expect fay.client.get("{path}?after={next}").body == without_notes
-    expect summary(fin.client.get(path)) == ([(ann, 1), (ann, 2), (bo, 1)], 3)
+    next = fay.get("{path}?limit=1").text_at("next")
+    expect assign_fitters(sue, ann, [gil_id]).status() == 204
+    expect fay.get(path).body == without_notes
+    expect fay.get("{path}?after={next}").body == without_notes
+    expect summary(gil.get(path)) == ([(ann, 1), (ann, 2), (bo, 1)], 3)
 
     // She needn't be the responsible fitter, and a note isn't repeated for each of its fitters.
-    expect assign_fitters(sue, bo, [fin.id, fay.id]).status() == 204
-    expect summary(fay.client.get(path)) == ([(bo, 1)], 1)
+    expect assign_fitters(sue, bo, [gil_id, fay_id]).status() == 204
+    expect summary(fay.get(path)) == ([(bo, 1)], 1)
   })
 }
 
 test "a page agrees with its total, though notes are saved while it's being read" {
   with_server(() => {
-    Fitting { show, sue, ann, fay, fin, .. } = new_fitting()
+    Cast { show, sue, fay, gil, fay_id, gil_id, ann, .. } = new_cast()
     coat = show.add_garment("Coat", 10, 20)
-    expect assign_fitters(sue, ann, [fay.id, fin.id]).status() == 204
+    expect assign_fitters(sue, ann, [fay_id, gil_id]).status() == 204
     _ = tasks.map_index(8, _ => sue.get("/actors"))  // This opens more connections.
     path = show.path("garments/{coat}/notes")
     (pages, _) = simulate(
       only: [],
       () => tasks.all(
-        () => tasks.map_index(2, _ => summary(fay.client.get(path))),
-        () => tasks.map_index(2, _ => write_note(fin.client, ann, coat, "Hem")),
+        () => tasks.map_index(2, _ => summary(fay.get(path))),
+        () => tasks.map_index(2, _ => write_note(gil, ann, coat, "Hem")),
       ),
     )
 
     expect pages.all(((ids, total)) => ids.size == total)
-    expect summary(fay.client.get(path)) == ([(ann, 1), (ann, 2)], 2)
+    expect summary(fay.get(path)) == ([(ann, 1), (ann, 2)], 2)
   })
 }
 
@@ -304,26 +300,26 @@ test "a garment's pages have just what the fitter would find in the actors' list
 ) {
   set_time_limit(120s)
   with_server(() => {
-    Fitting { show, sue, ann, bo, fay, fin } = new_fitting()
+    Cast { show, sue, fay, gil, fay_id, gil_id, ann, .. } = new_cast()
+    bo = show.add_fitted_actor("Bo", sue, gil_id)
     garments = [show.add_garment("Gown", 60, 90), show.add_garment("Coat", 10, 20)]
-    expect assign_fitters(sue, ann, [fay.id, fin.id]).status() == 204
+    expect assign_fitters(sue, ann, [fay_id, gil_id]).status() == 204
     for actor in [bo, ann] {
-      for garment in garments { _ = write_note(fin.client, actor, garment, "Hem") }
+      for garment in garments { _ = write_note(gil, actor, garment, "Hem") }
     }
 
     for i, step in steps {
       match step {
-        :write(actor, garment) =>
-          _ = write_note(fin.client, actor, garment, "Let out {i}\" à la taille")
-        :delete(actor, note) => _ = fin.client.delete("/actors/{actor}/notes/{note}")
+        :write(actor, garment) => _ = write_note(gil, actor, garment, "Let out {i}\" à la taille")
+        :delete(actor, note) => _ = gil.delete("/actors/{actor}/notes/{note}")
         :assign(actor, is_fays) => {
-          fitters: List<Int> = if is_fays { [fin.id, fay.id] } else { [fin.id] }
+          fitters: List<Int> = if is_fays { [gil_id, fay_id] } else { [gil_id] }
           expect assign_fitters(sue, actor, fitters).status() == 204
         }
       }
     }
 
-    for fitter in [fay.client, fin.client] {
+    for fitter in [fay, gil] {
       for garment in garments {
         path = show.path("garments/{garment}/notes?limit={limit}")
         expect_pages(fitter, path, look_through_actors(fitter, garment))

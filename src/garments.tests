@@ -2,9 +2,7 @@ import keys
 import sql
 import tasks
 import server/scenarios
-import ./harness {
-  Fitting, fake_keys, hire, new_fitting, new_show, run_server, send_behind, with_server,
-}
+import ./harness { Cast, fake_keys, hire, new_cast, new_show, run_server, send_behind, with_server }
 
 with scenarios
 
@@ -34,7 +32,7 @@ test "a garment is only edited by a designer, through its own production" {
     expect other.delete("garments/{coat}").status() == 404
     expect other.get("garments").int_at("items.size") == 0
 
-    fay = hire("Fay", "fitter").client
+    fay = hire("Fay", "fitter")
     expect fay.patch(show.path("garments/{coat}"), `{"name":"Cape"}`).status() == 403
     expect fay.get(show.path("garments")).text_at("items.0.name") == "Coat"
   })
@@ -57,13 +55,13 @@ test "a write that races with its garment's cut is either done first or gets 404
   (method, path, body, status) = each(writes_about_a_garment)
   (is_cut_sent_first, is_cut_held_up) = (each(false, true), each(false, true))
   run_server(() => {
-    Fitting { show, fay, .. } = new_fitting()
+    Cast { show, dee, fay, .. } = new_cast()
     _ = show.add_scene("Ball", 0, 300)
     coat = show.add_garment("Coat", 10, 20)
     _ = tasks.map_index(8, _ => show.get("garments"))  // This opens more connections.
-    writer = if path.starts_with("/actors") { fay.client } else { show.designer }
+    writer = if path.starts_with("/actors") { fay } else { dee }
     write = writer.new_request(method, path, body)
-    cut = show.designer.new_request("DELETE", show.path("garments/{coat}"), "")
+    cut = dee.new_request("DELETE", show.path("garments/{coat}"), "")
 
     // The first stops the cut once it has deleted the garment. The second lets it overtake a note.
     lock: sql.Statement = if is_cut_held_up {

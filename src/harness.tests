@@ -29,26 +29,29 @@ pub fn with_token(name: Str, token: Str) -> TestClient {
 
 pub fn admin() -> TestClient { with_token("admin", admin_token) }
 
-pub data Person { id: Int, client: TestClient }
-
-pub fn hire(name: Str, role: Str) -> Person {
+// Returns the new account's id, and a client who has its token.
+pub fn hire_with_id(name: Str, role: Str) -> (Int, TestClient) {
   added = admin().post("/accounts", json.object().put("name", name).put("role", role).finish())
-  Person { id: added.int_at("id"), client: with_token(name, added.text_at("token")) }
+  (added.int_at("id"), with_token(name, added.text_at("token")))
 }
 
-// A production, and a designer who works on it.
-pub data Show { id: Int, designer: TestClient }
+pub fn hire(name: Str, role: Str) -> TestClient { hire_with_id(name, role).1 }
 
+// A production, and who sends the requests about it.
+pub data Show { id: Int, caller: TestClient }
+
+// Its caller is a new designer.
 pub fn new_show() -> Show {
-  designer = hire("Dee", "designer").client
-  Show { id: designer.post("/productions", `{"name":"Hamlet"}`).int_at("id"), designer }
+  dee = hire("Dee", "designer")
+  Show { id: dee.post("/productions", `{"name":"Hamlet"}`).int_at("id"), caller: dee }
 }
 
+pub fn Show.called_by(self, caller: TestClient) -> Show { Show { id: @id, caller } }
 pub fn Show.path(self, rest: Str) -> Text { "/productions/{@id}/{rest}" }
-pub fn Show.get(self, rest: Str) -> Reply { @designer.get(@path(rest)) }
-pub fn Show.post(self, rest: Str, body: Str) -> Reply { @designer.post(@path(rest), body) }
-pub fn Show.patch(self, rest: Str, body: Str) -> Reply { @designer.patch(@path(rest), body) }
-pub fn Show.delete(self, rest: Str) -> Reply { @designer.delete(@path(rest)) }
+pub fn Show.get(self, rest: Str) -> Reply { @caller.get(@path(rest)) }
+pub fn Show.post(self, rest: Str, body: Str) -> Reply { @caller.post(@path(rest), body) }
+pub fn Show.patch(self, rest: Str, body: Str) -> Reply { @caller.patch(@path(rest), body) }
+pub fn Show.delete(self, rest: Str) -> Reply { @caller.delete(@path(rest)) }
 
 pub fn Show.add_scene(self, name: Str, starts: Int, ends: Int) -> Int {
   body = json.object().put("name", name).put("starts", starts).put("ends", ends)
@@ -62,7 +65,7 @@ pub fn Show.add_garment(self, name: Str, take_off: Int, put_on: Int) -> Int {
 }
 
 pub fn Show.add_actor(self, name: Str) -> Int {
-  @designer.post("/actors", json.object().put("name", name).finish()).int_at("id")
+  @caller.post("/actors", json.object().put("name", name).finish()).int_at("id")
 }
 
 // The ids of a scene, an actor and a garment.
@@ -130,33 +133,60 @@ pub fn assign_fitters(client: TestClient, actor_id: Int, fitter_ids: [Int]) -> R
   client.put("/actors/{actor_id}/fitters", json.object().put("fitter_ids", fitter_ids).finish())
 }
 
-// Sue has made Fay the fitter of Ann, and Fin the fitter of Bo.
-pub data Fitting { show: Show, sue: TestClient, ann: Int, bo: Int, fay: Person, fin: Person }
+// ## The cast
 
-pub fn new_fitting() -> Fitting {
-  (show, sue) = (new_show(), hire("Sue", "supervisor").client)
-  (ann, bo) = (show.add_actor("Ann"), show.add_actor("Bo"))
-  (fay, fin) = (hire("Fay", "fitter"), hire("Fin", "fitter"))
-  expect assign_fitters(sue, ann, [fay.id]).status() == 204
-  expect assign_fitters(sue, bo, [fin.id]).status() == 204
-  Fitting { show, sue, ann, bo, fay, fin }
+// Dee is the show's designer and Sue is a supervisor. Fay is the fitter of the actor Ann, and Gil
+// is a fitter who has no actor yet. In an empty database, those four accounts are 1 to 4.
+pub data Cast {
+  show: Show,
+  dee: TestClient,
+  sue: TestClient,
+  fay: TestClient,
+  gil: TestClient,
+  fay_id: Int,
+  gil_id: Int,
+  ann: Int,
 }
 
-// The end of the example in README.md, with three more people. Ann is actor 1, the Ball and the
-// Duel are scenes 1 and 2, and Fay, Gil and Hal are accounts 3, 4 and 5.
-pub data Example { show: Show, sue: TestClient, sam: TestClient, fay: TestClient, gil: TestClient }
+// The show has no scenes or garments yet.
+pub fn new_cast() -> Cast {
+  (show, sue) = (new_show(), hire("Sue", "supervisor"))
+  (fay_id, fay) = hire_with_id("Fay", "fitter")
+  (gil_id, gil) = hire_with_id("Gil", "fitter")
+  ann = show.add_fitted_actor("Ann", sue, fay_id)
+  Cast { dee: show.caller, show, sue, fay, gil, fay_id, gil_id, ann }
+}
 
-pub fn readme_example() -> Example {
-  (show, sue, fay) = (new_show(), hire("Sue", "supervisor").client, hire("Fay", "fitter").client)
-  ann = show.add_actor("Ann")
-  expect assign_fitters(sue, ann, [3]).status() == 204
-  (ball, duel) = (show.add_scene("Ball", 0, 300), show.add_scene("Duel", 350, 600))
+pub fn Show.add_fitted_actor(self, name: Str, supervisor: TestClient, fitter_id: Int) -> Int {
+  actor = @add_actor(name)
+  expect assign_fitters(supervisor, actor, [fitter_id]).status() == 204
+  actor
+}
+
+// The ids in the example in README.md, which starts from an empty database.
+pub const ball_id = 1
+pub const duel_id = 2
+pub const gown_id = 1
+pub const coat_id = 2
+
+// That example up to its first report, when Ann has 20 s to spare.
+pub fn readme_plan() -> Cast {
+  cast = new_cast()
+  Cast { show, ann, .. } = cast
+  (ball, duel) = (show.add_scene("Ball", 0, 300), show.add_scene("Duel", 400, 600))
   (gown, coat) = (show.add_garment("Gown", 60, 90), show.add_garment("Coat", 10, 20))
-  expect show.cue([(ball, ann, 0, 30)], add: [(ball, ann, gown), (duel, ann, coat)]).status() == 204
-  expect measure(fay, "waist", 710).status() == 204
+  expect show.assign([(ball, ann, gown), (duel, ann, coat)]).status() == 204
+  cast
+}
 
-  (gil, _) = (hire("Gil", "fitter").client, hire("Hal", "fitter"))
-  Example { show, sue, sam: hire("Sam", "supervisor").client, fay, gil }
+// That example to its end, when she has a measurement, a cue and no time to spare.
+pub fn readme_example() -> Cast {
+  cast = readme_plan()
+  Cast { show, fay, ann, .. } = cast
+  expect show.cue([(ball_id, ann, 0, 30)]).status() == 204
+  expect show.patch("scenes/{duel_id}", `{"starts":350}`).status() == 204
+  expect measure(fay, "waist", 710).status() == 204
+  cast
 }
 
 pub fn measure(fitter: TestClient, name: Str, millimeters: Int) -> Reply {

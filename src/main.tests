@@ -5,7 +5,7 @@ import server/request_search
 import server/scenarios { anonymous }
 import server/test_db
 import server/two_worlds
-import ./harness { Fitting, Show, admin, assign_fitters, hire, new_fitting, with_server }
+import ./harness { Cast, Show, admin, assign_fitters, new_cast, with_server }
 
 with scenarios
 
@@ -20,18 +20,19 @@ fn stage_quick_changes(show: Show, ann: Int, bo: Int) {
 test "no reply to anyone else depends on an actor's measurements or notes" {
   set_time_limit(5m)
   two_worlds.run(with_server, worlds => {
-    Fitting { show, sue, ann, bo, fay, fin } = new_fitting()
+    Cast { show, dee, sue, fay, gil, fay_id, gil_id, ann } = new_cast()
+    bo = show.add_fitted_actor("Bo", sue, gil_id)
     stage_quick_changes(show, ann, bo)
 
-    // Fin used to be Ann's fitter.
-    expect assign_fitters(sue, ann, [fin.id, fay.id]).status() == 204
-    expect assign_fitters(sue, ann, [fay.id]).status() == 204
+    // Gil used to be Ann's fitter.
+    expect assign_fitters(sue, ann, [gil_id, fay_id]).status() == 204
+    expect assign_fitters(sue, ann, [fay_id]).status() == 204
 
     _ = worlds.secretly_either(
-      owner: fay.client,
-      outsiders: [fin.client, show.designer, sue, admin(), anonymous()],
-      () => fit(fay.client, ann, "waist", 713),
-      () => fit(fay.client, ann, "chest", 1_040),
+      owner: fay,
+      outsiders: [gil, dee, sue, admin(), anonymous()],
+      () => fit(fay, ann, "waist", 713),
+      () => fit(fay, ann, "chest", 1_040),
     )
 
     expect show.patch("scenes/2", `{"starts":329}`).status() == 409
@@ -42,21 +43,18 @@ test "no reply to anyone else depends on an actor's measurements or notes" {
 test "nobody else can tell whether an actor has measurements or notes, or how many" {
   set_time_limit(5m)
   two_worlds.run(with_server, worlds => {
-    Fitting { show, sue, ann, bo, fay, fin } = new_fitting()
+    Cast { show, dee, sue, fay, gil, gil_id, ann, .. } = new_cast()
+    bo = show.add_fitted_actor("Bo", sue, gil_id)
     stage_quick_changes(show, ann, bo)
 
     // Ann has three of each in one world, and none in the other.
-    _ = worlds.secretly(
-      owner: fay.client,
-      outsiders: [fin.client, show.designer, sue, admin(), anonymous()],
-      () => {
-        for name in ["hip", "neck"] { expect fit(fay.client, ann, name, 802).status() == 201 }
-        fit(fay.client, ann, "waist", 713)
-      },
-    )
+    _ = worlds.secretly(owner: fay, outsiders: [gil, dee, sue, admin(), anonymous()], () => {
+      for name in ["hip", "neck"] { expect fit(fay, ann, name, 802).status() == 201 }
+      fit(fay, ann, "waist", 713)
+    })
 
     // Bo's rows share their tables with Ann's, and his notes are about the same coat.
-    for name in ["waist", "chest"] { expect fit(fin.client, bo, name, 900).status() == 201 }
+    for name in ["waist", "chest"] { expect fit(gil, bo, name, 900).status() == 201 }
     worlds.also_get([
       "/actors/{bo}/notes?limit=1",
       "/actors/{bo}/measurements?limit=1",
@@ -75,26 +73,26 @@ fn fit(fitter: scenarios.TestClient, actor: Int, name: Str, millimeters: Int) ->
 
 // The department shares everything else, so this only says what each role may not do.
 fn set_up_department(_name: Str) -> Customer {
-  Fitting { show, sue, ann, bo, fay, fin } = new_fitting()
+  Cast { show, dee, sue, fay, gil_id, ann, .. } = new_cast()
+  bo = show.add_fitted_actor("Bo", sue, gil_id)
   stage_quick_changes(show, ann, bo)
-  expect fit(fay.client, ann, "natural-waist", 713).status() == 201
-  (dee, fitter) = (show.designer, fay.client)
+  expect fit(fay, ann, "natural-waist", 713).status() == 201
   for list in ["/actors", show.path("scenes"), show.path("garments"), show.path("cues")] {
     next = dee.get("{list}?limit=1").text_at("next")
     expect dee.get("{list}?after={next}").status() == 200
   }
 
   Customer {
-    people: [dee, sue, fitter, admin()],
+    people: [dee, sue, fay, admin()],
     never_changes: [
-      ([sue, fitter, admin()], "select * from production"),
-      ([sue, fitter, admin()], "select * from scene"),
-      ([sue, fitter, admin()], "select * from garment"),
-      ([sue, fitter, admin()], "select * from assignment"),
-      ([sue, fitter, admin()], "select * from cue"),
-      ([fitter, admin()], "select * from actor"),
-      ([dee, fitter, admin()], "select * from actor_fitter"),
-      ([dee, sue, fitter], "select id, name, role, token_hash::text from account"),
+      ([sue, fay, admin()], "select * from production"),
+      ([sue, fay, admin()], "select * from scene"),
+      ([sue, fay, admin()], "select * from garment"),
+      ([sue, fay, admin()], "select * from assignment"),
+      ([sue, fay, admin()], "select * from cue"),
+      ([fay, admin()], "select * from actor"),
+      ([dee, fay, admin()], "select * from actor_fitter"),
+      ([dee, sue, fay], "select id, name, role, token_hash::text from account"),
       ([dee, sue, admin()], "select * from measurement"),
       ([dee, sue, admin()], "select id, text from fitting_note"),
     ],

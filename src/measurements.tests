@@ -5,8 +5,8 @@ import server/scenarios { anonymous, checkpoint }
 import server/test_db
 import ./database
 import ./harness {
-  Example, Fitting, admin, assign_fitters, fake_keys, hire, measure, measurements_of_ann,
-  new_fitting, readme_example, with_server,
+  Cast, admin, assign_fitters, fake_keys, hire, hire_with_id, measure, measurements_of_ann,
+  new_cast, readme_example, with_server,
 }
 import ./main
 
@@ -14,67 +14,67 @@ with scenarios
 
 test "an actor's fitter takes, corrects and deletes measurements" {
   with_server(() => {
-    Fitting { ann, fay, .. } = new_fitting()
+    Cast { fay, fay_id, ann, .. } = new_cast()
     path = "/actors/{ann}/measurements"
-    expect fay.client.put("{path}/waist", `{"millimeters":700}`).status() == 204
-    expect fay.client.put("{path}/waist", `{"millimeters":713}`).status() == 204
-    expect fay.client.put("{path}/inside%20leg", `{"millimeters":802}`).status() == 204
-    expect fay.client.put("{path}/waist", `{"millimeters":0}`).status() == 400
-    expect fay.client.get(path).text_at("items.0.name") == "inside leg"
-    expect fay.client.delete("{path}/inside%20leg").status() == 204
-    expect fay.client.delete("{path}/inside%20leg").status() == 404
+    expect fay.put("{path}/waist", `{"millimeters":700}`).status() == 204
+    expect fay.put("{path}/waist", `{"millimeters":713}`).status() == 204
+    expect fay.put("{path}/inside%20leg", `{"millimeters":802}`).status() == 204
+    expect fay.put("{path}/waist", `{"millimeters":0}`).status() == 400
+    expect fay.get(path).text_at("items.0.name") == "inside leg"
+    expect fay.delete("{path}/inside%20leg").status() == 204
+    expect fay.delete("{path}/inside%20leg").status() == 404
 
-    listed = fay.client.get(path)
+    listed = fay.get(path)
     expect listed.int_at("items.size") == 1 and listed.int_at("items.0.millimeters") == 713
-    expect listed.int_at("items.0.taken_by") == fay.id
+    expect listed.int_at("items.0.taken_by") == fay_id
   })
 }
 
 test "nobody else reads or changes them, not even another actor's fitter" {
   with_server(() => {
-    Fitting { show, sue, ann, bo, fay, fin } = new_fitting()
+    Cast { show, dee, sue, fay, gil, gil_id, ann, .. } = new_cast()
+    bo = show.add_fitted_actor("Bo", sue, gil_id)
     path = "/actors/{ann}/measurements"
-    expect fay.client.put("{path}/waist", `{"millimeters":713}`).status() == 204
-    for outsider in [admin(), sue, show.designer, fin.client] {
+    expect fay.put("{path}/waist", `{"millimeters":713}`).status() == 204
+    for outsider in [admin(), sue, dee, gil] {
       expect outsider.get(path).status() == 403
       expect outsider.put("{path}/waist", `{"millimeters":1}`).status() == 403
       expect outsider.delete("{path}/waist").status() == 403
     }
 
     expect anonymous().get(path).status() == 401
-    expect fin.client.get("/actors/{bo}/measurements").int_at("items.size") == 0
-    expect fin.client.delete("/actors/{bo}/measurements/waist").status() == 404
-    expect fay.client.get(path).int_at("items.0.millimeters") == 713
+    expect gil.get("/actors/{bo}/measurements").int_at("items.size") == 0
+    expect gil.delete("/actors/{bo}/measurements/waist").status() == 404
+    expect fay.get(path).int_at("items.0.millimeters") == 713
   })
 }
 
 test "a fitter who is replaced loses even what they measured, and the new one gains it" {
   with_server(() => {
-    Fitting { sue, ann, fay, fin, .. } = new_fitting()
-    (path, retrying) =
-      ("/actors/{ann}/measurements", fay.client.with_header("idempotency-key", "k"))
+    Cast { sue, fay, gil, gil_id, ann, .. } = new_cast()
+    (path, retrying) = ("/actors/{ann}/measurements", fay.with_header("idempotency-key", "k"))
     expect retrying.put("{path}/waist", `{"millimeters":713}`).status() == 204
-    expect assign_fitters(sue, ann, [fin.id]).status() == 204
-    expect fay.client.get(path).status() == 403
-    expect fay.client.put("{path}/waist", `{"millimeters":1}`).status() == 403
+    expect assign_fitters(sue, ann, [gil_id]).status() == 204
+    expect fay.get(path).status() == 403
+    expect fay.put("{path}/waist", `{"millimeters":1}`).status() == 403
 
     // Her retry only tells her that she had sent it before.
     retried = retrying.put("{path}/waist", `{"millimeters":1}`)
     expect retried.status() == 409 and retried.text_at("code") == "already_done"
-    expect fin.client.get(path).int_at("items.0.millimeters") == 713
+    expect gil.get(path).int_at("items.0.millimeters") == 713
   })
 }
 
 test "a measurement isn't in an error or the log" {
   with_server(() => {
-    Fitting { ann, fay, .. } = new_fitting()
+    Cast { fay, ann, .. } = new_cast()
     (path, since) = ("/actors/{ann}/measurements/waist", checkpoint())
     for value in ["-7139", "713.9", `"7139"`, "7139 mm"] {
-      refused = fay.client.put(path, "\{\"millimeters\":{value}}")
+      refused = fay.put(path, "\{\"millimeters\":{value}}")
       expect refused.status() == 400 and not refused.body.contains("713")
     }
 
-    expect fay.client.put(path, `{"millimeters":7139}`).status() == 204
+    expect fay.put(path, `{"millimeters":7139}`).status() == 204
     expect not since.was_logged("7139")
   })
 }
@@ -82,15 +82,14 @@ test "a measurement isn't in an error or the log" {
 test "a retry doesn't undo a measurement that was taken since" {
   (method, body) = each(("PUT", `{"millimeters":700}`), ("DELETE", ""))
   with_server(() => {
-    Fitting { ann, fay, .. } = new_fitting()
-    (path, retrying) =
-      ("/actors/{ann}/measurements", fay.client.with_header("idempotency-key", "k"))
-    expect fay.client.put("{path}/waist", `{"millimeters":690}`).status() == 204
+    Cast { fay, ann, .. } = new_cast()
+    (path, retrying) = ("/actors/{ann}/measurements", fay.with_header("idempotency-key", "k"))
+    expect fay.put("{path}/waist", `{"millimeters":690}`).status() == 204
     expect retrying.call(method, "{path}/waist", body).status() == 204
-    expect fay.client.put("{path}/waist", `{"millimeters":713}`).status() == 204
+    expect fay.put("{path}/waist", `{"millimeters":713}`).status() == 204
 
     retried = retrying.call(method, "{path}/waist", body)
-    expect fay.client.get(path).int_at("items.0.millimeters") == 713
+    expect fay.get(path).int_at("items.0.millimeters") == 713
     expect retried.status() == 409 and retried.text_at("code") == "already_done"
   })
 }
@@ -99,8 +98,8 @@ test "a retry doesn't undo a measurement that was taken since" {
 
 test "a correction replaces the figure, however its name is capitalized" {
   with_server(() => {
-    Example { sue, fay, gil, .. } = readme_example()
-    expect assign_fitters(sue, 1, [3, 4]).status() == 204
+    Cast { sue, fay, gil, fay_id, gil_id, .. } = readme_example()
+    expect assign_fitters(sue, 1, [fay_id, gil_id]).status() == 204
     expect measure(gil, "hip", 950).status() == 204 and measure(fay, "neck", 330).status() == 204
 
     expect measure(gil, "Waist ", 740).status() == 204
@@ -127,8 +126,8 @@ test "twins from before are listed until their name is saved or deleted"
       (2, 'Waist', 800, 1, now()), (2, 'hip', 900, 1, now())
     """
   test_db.run(main.main, database.Migrations.steps[..13], inserts: [old_rows], () => {
-    (sue, fay) = (hire("Sue", "supervisor").client, hire("Fay", "fitter").client)
-    for actor in [1, 2] { expect assign_fitters(sue, actor, [3]).status() == 204 }
+    (sue, (fay_id, fay)) = (hire("Sue", "supervisor"), hire_with_id("Fay", "fitter"))
+    for actor in [1, 2] { expect assign_fitters(sue, actor, [fay_id]).status() == 204 }
     expect measurements_of_ann(fay)
       == [(" waist ", 750), ("HIP", 960), ("Waist", 740), ("hip", 950), ("waist", 710)]
 
@@ -156,7 +155,7 @@ data Step { is_delete: Bool, which: Which, spelling: Few, spaces_before: Few, sp
 
 test "an actor has each measurement once, as it was last saved and spelled" (steps: List<Step>) {
   with_server(() => {
-    fay = new_fitting().fay.client
+    fay = new_cast().fay
     var expected = Map<Int, (Text, Int)>()
     for at, step in steps {
       name = spellings[step.which][step.spelling]
@@ -176,8 +175,8 @@ test "an actor has each measurement once, as it was last saved and spelled" (ste
 
 test "of spellings that are saved at once, one is kept with its own figure" {
   with_server(() => {
-    Example { sue, fay, gil, .. } = readme_example()
-    expect assign_fitters(sue, 1, [3, 4]).status() == 204
+    Cast { sue, fay, gil, fay_id, gil_id, .. } = readme_example()
+    expect assign_fitters(sue, 1, [fay_id, gil_id]).status() == 204
     _ = tasks.map_index(8, _ => fay.get("/actors"))  // This opens more connections.
     (fitters, names) = ([fay, gil], ["Waist", "WAIST", "waisT", "wAist"])
     statuses = simulate(only: [], () => {

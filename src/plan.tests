@@ -159,7 +159,7 @@ test "a plan may reach its limit on cues but not pass it" {
 fn with_second_designer(show: Show) -> List<Show> {
   // This opens more connections. Otherwise the first edit would finish while the others connect.
   _ = tasks.map_index(8, _ => show.get("scenes"))
-  [copy show, Show { id: show.id, designer: hire("Dan", "designer").client }]
+  [copy show, show.called_by(hire("Dan", "designer"))]
 }
 
 test "when several designers give out one garment at once, only one does" {
@@ -177,14 +177,14 @@ test "when several designers give out one garment at once, only one does" {
 test "of several edits that each use the last spare second, only one is saved" {
   with_server(() => {
     Stage { show, ball, duel, ann, coat, hat, .. } = set_stage()
-    dan = with_second_designer(show)[1].designer
+    dan = with_second_designer(show)[1].caller
     expect show.patch("scenes/{duel}", `{"starts":331}`).status() == 204
     expect show.assign([(ball, ann, coat), (duel, ann, hat)]).status() == 204
 
     edits = [
-      show.designer.new_request("PATCH", show.path("scenes/{ball}"), `{"ends":301}`),
+      show.caller.new_request("PATCH", show.path("scenes/{ball}"), `{"ends":301}`),
       dan.new_request("PATCH", show.path("scenes/{duel}"), `{"starts":330}`),
-      show.designer.new_request("PATCH", show.path("garments/{coat}"), `{"take_off_seconds":11}`),
+      show.caller.new_request("PATCH", show.path("garments/{coat}"), `{"take_off_seconds":11}`),
       dan.new_request("PATCH", show.path("garments/{hat}"), `{"put_on_seconds":21}`),
     ]
 
@@ -196,12 +196,12 @@ test "of several edits that each use the last spare second, only one is saved" {
 test "of several edits that each take an actor's last spare second on stage, only one is saved" {
   with_server(() => {
     Stage { show, ball, ann, .. } = set_stage()
-    dan = with_second_designer(show)[1].designer
+    dan = with_second_designer(show)[1].caller
     expect show.cue([(ball, ann, 200, 98)]).status() == 204
 
     later = `{"set_cues":[{"scene_id":1,"actor_id":1,"enters_late_seconds":299}]}`
     edits = [
-      show.designer.new_request("PATCH", show.path("scenes/{ball}"), `{"ends":299}`),
+      show.caller.new_request("PATCH", show.path("scenes/{ball}"), `{"ends":299}`),
       dan.new_request("PATCH", show.path("scenes/{ball}"), `{"starts":1}`),
       dan.new_request("PATCH", show.path("assignments"), later),
     ]

@@ -5,13 +5,13 @@ with scenarios
 
 test "designers add and rename productions, which the whole department sees" {
   with_server(() => {
-    dee = hire("Dee", "designer").client
+    dee = hire("Dee", "designer")
     id = dee.post("/productions", `{"name":"Hamet"}`).int_at("id")
     expect dee.patch("/productions/{id}", `{"name":"Hamlet"}`).status() == 204
     expect dee.patch("/productions/99", `{"name":"Lear"}`).status() == 404
 
     for role in ["fitter", "supervisor"] {
-      other = hire(role, role).client
+      other = hire(role, role)
       expect other.post("/productions", `{"name":"Lear"}`).status() == 403
       expect other.patch("/productions/{id}", `{"name":"Lear"}`).status() == 403
       expect other.get("/productions").json_at("items") == `[{"id":1,"name":"Hamlet"}]`
@@ -23,7 +23,7 @@ test "designers add and rename productions, which the whole department sees" {
 
 test "a retry doesn't add a production twice, even if a reply is lost" {
   with_server(() => {
-    dee = hire("Dee", "designer").client.with_header("idempotency-key", "k")
+    dee = hire("Dee", "designer").with_header("idempotency-key", "k")
     _ = simulate(only: [:lost_reply], () => dee.post("/productions", `{"name":"Hamlet"}`))
     expect dee.post("/productions", `{"name":"Hamlet"}`).status() == 201
     expect dee.get("/productions").int_at("items.size") == 1

@@ -1,11 +1,11 @@
 import server/scenarios
-import ./harness { Fitting, assign_fitters, new_fitting, with_server }
+import ./harness { Cast, assign_fitters, new_cast, with_server }
 
 with scenarios
 
 test "the report gives a change's garments, time to spare and responsible fitter" {
   with_server(() => {
-    Fitting { show, sue, ann, fay, fin, .. } = new_fitting()
+    Cast { show, sue, fay, fay_id, gil_id, ann, .. } = new_cast()
     (ball, duel) = (show.add_scene("Ball", 0, 300), show.add_scene("Duel", 400, 600))
     (gown, coat) = (show.add_garment("Gown", 60, 90), show.add_garment("Coat", 10, 20))
     wig = show.add_garment("Wig", 200, 200)
@@ -26,8 +26,8 @@ test "the report gives a change's garments, time to spare and responsible fitter
         `"available_seconds":100,"needed_seconds":80,"spare_seconds":20}]}`,
       ].join(",")
 
-    expect assign_fitters(sue, ann, [fin.id, fay.id]).status() == 204
-    expect fay.client.get(show.path("quick-changes")).text_at("items.0.to.fitter.name") == "Fin"
+    expect assign_fitters(sue, ann, [gil_id, fay_id]).status() == 204
+    expect fay.get(show.path("quick-changes")).text_at("items.0.to.fitter.name") == "Gil"
     expect assign_fitters(sue, ann, []).status() == 204
     expect sue.get(show.path("quick-changes")).json_at("items.0.to.fitter") == "null"
     expect sue.get("/productions/99/quick-changes").status() == 404
@@ -36,7 +36,8 @@ test "the report gives a change's garments, time to spare and responsible fitter
 
 test "a handover names both actors and both fitters" {
   with_server(() => {
-    Fitting { show, ann, bo, .. } = new_fitting()
+    Cast { show, sue, gil_id, ann, .. } = new_cast()
+    bo = show.add_fitted_actor("Bo", sue, gil_id)
     (ball, duel) = (show.add_scene("Ball", 0, 300), show.add_scene("Duel", 335, 600))
     coat = show.add_garment("Coat", 10, 20)
     expect show.assign([(ball, ann, coat), (duel, bo, coat)]).status() == 204
@@ -48,13 +49,14 @@ test "a handover names both actors and both fitters" {
       "to.fitter.name",
     ]
     expect fields.map(field => report.text_at("items.0.{field}"))
-      == ["handover", "Coat", "Ann", "Fay", "Bo", "Fin"]
+      == ["handover", "Coat", "Ann", "Fay", "Bo", "Gil"]
   })
 }
 
 test "the report is in running order, without leisurely changes or costumes that stay on" {
   with_server(() => {
-    Fitting { show, ann, bo, .. } = new_fitting()
+    Cast { show, sue, gil_id, ann, .. } = new_cast()
+    bo = show.add_fitted_actor("Bo", sue, gil_id)
     scenes =
       [0, 100, 200, 1_100].map(starts => show.add_scene("From {starts}", starts, starts + 100))
     (gown, coat) = (show.add_garment("Gown", 0, 700), show.add_garment("Coat", 0, 0))
@@ -142,7 +144,8 @@ expect ["", "-1", "x", "4.", "4.x", "4.5.6"].all(text => Bookmark.read(text) is 
 
 test "a scene in which an actor only has a cue is at one end of their changes" {
   with_server(() => {
-    Fitting { show, ann, bo, .. } = new_fitting()
+    Cast { show, sue, gil_id, ann, .. } = new_cast()
+    bo = show.add_fitted_actor("Bo", sue, gil_id)
     (ball, ghost) = (show.add_scene("Ball", 0, 300), show.add_scene("Ghost", 300, 400))
     (duel, hat) = (show.add_scene("Duel", 400, 600), show.add_garment("Hat", 10, 20))
     cued = [(ghost, ann, 15, 20), (ball, bo, 0, 0), (duel, bo, 0, 0)]

@@ -6,7 +6,7 @@ import server/test_db
 import ./accounts
 import ./database
 import ./harness {
-  Example, admin, assign_fitters, fake_keys, hire, measure, measurements_of_ann, readme_example,
+  Cast, admin, assign_fitters, fake_keys, hire, measure, measurements_of_ann, readme_example,
   run_server, send_behind, with_server,
 }
 
@@ -58,7 +58,7 @@ fn write(who: Who, method: Str, path: Str, body: Str = "") -> Sample {
 // All but the one for a new token.
 const writes: List<Sample> = [
   write(:admin, "POST", "/accounts", `{"name":"Flo","role":"fitter"}`),
-  write(:admin, "DELETE", "/accounts/5/token"),
+  write(:admin, "DELETE", "/accounts/4/token"),
   write(:sue, "POST", "/actors", `{"name":"Bo"}`),
   write(:sue, "PATCH", "/actors/1", `{"name":"Anne"}`),
   write(:sue, "PUT", "/actors/1/fitters", `{"fitter_ids":[3,4]}`),
@@ -82,20 +82,20 @@ const writes: List<Sample> = [
   write(:dee, "DELETE", "/productions/1/garments/2"),
 ]
 
-const new_token: Sample = write(:admin, "POST", "/accounts/5/token")
+const new_token: Sample = write(:admin, "POST", "/accounts/4/token")
 
-fn set_up() -> Example {
-  example = readme_example()
-  expect example.fay.post("/actors/1/notes", `{"garment_id":1,"text":"Hem"}`).status() == 201
-  example
+fn set_up() -> Cast {
+  cast = readme_example()
+  expect cast.fay.post("/actors/1/notes", `{"garment_id":1,"text":"Hem"}`).status() == 201
+  cast
 }
 
-fn client_of(example: Example, who: Who) -> TestClient {
+fn client_of(cast: Cast, who: Who) -> TestClient {
   match who {
     :admin => admin()
-    :dee => example.show.designer
-    :sue => example.sue
-    :fay => example.fay
+    :dee => cast.dee
+    :sue => cast.sue
+    :fay => cast.fay
   }
 }
 
@@ -124,7 +124,7 @@ fn unknown_name(reply: scenarios.Reply) -> Text {
 
 test "a misspelled filter is refused, and doesn't give the whole list" {
   with_server(() => {
-    Example { show, sue, fay, .. } = readme_example()
+    Cast { show, sue, fay, .. } = readme_example()
     expect unknown_name(fay.get("/productions/1/assignments?scene=1")) == "scene"
     expect unknown_name(fay.get("/productions/1/quick-changes?fitter_id=4")) == "fitter_id"
     expect unknown_name(fay.get("/productions/1/quick-changes?limit=1")) == "limit"
@@ -147,10 +147,10 @@ const names: [Str] = [
 test "each route takes just its own names, and saves nothing if it's sent another"
     with Keys, keys.KeyChecks = fake_keys() {
   run_server(() => {
-    example = set_up()
+    cast = set_up()
     before = register()
     for sample in reads + writes + [new_token] {
-      client = client_of(example, sample.who)
+      client = client_of(cast, sample.who)
       for name in names {
         value = if name == "after" and sample.takes.has("limit") { "" } else { "1" }
         reply = sample.send(client, "?{name.percent_encode()}={value}")
@@ -182,8 +182,8 @@ test "an unknown name is found wherever it is in the query, and however it's wri
 test "someone who may not use a route is told that, whatever names they send" {
   who = each(Who.all)
   with_server(() => {
-    example = set_up()
-    client = client_of(example, who)
+    cast = set_up()
+    client = client_of(cast, who)
     for sample in reads + writes + [new_token] {
       expect sample.send(anonymous(), "?x=1").status() == 401
       with_name = sample.send(client, "?x=1").status()
@@ -228,7 +228,7 @@ test "a handler that returns a 4xx or a 5xx is rolled back, as if it had failed"
     with Keys, keys.KeyChecks = fake_keys() {
   (status, has_key) = (each(400, 404, 409, 412, 500), each(false, true))
   test_db.run(careless_main, database.Migrations.steps, () => {
-    dee = under(if has_key { "k" } else { "" }, hire("Dee", "designer").client)
+    dee = under(if has_key { "k" } else { "" }, hire("Dee", "designer"))
     refused = dee.post("/careless/{status}", "")
     expect refused.status() == status and test_db.rows("select name from actor").is_empty()
 
@@ -251,8 +251,8 @@ fn is_already_refused(reply: scenarios.Reply) -> Bool {
 
 test "a refused delete's retry leaves a measurement that was saved since" {
   with_server(() => {
-    Example { sue, fay, gil, .. } = readme_example()
-    expect assign_fitters(sue, 1, [3, 4]).status() == 204
+    Cast { sue, fay, gil, fay_id, gil_id, .. } = readme_example()
+    expect assign_fitters(sue, 1, [fay_id, gil_id]).status() == 204
     delete = under("d1", fay).new_request("DELETE", "/actors/1/measurements/hip", "")
     expect delete.send().status() == 404
     expect measure(under("d1", gil), "hip", 950).status() == 204
@@ -270,17 +270,17 @@ test "a refused delete's retry leaves a measurement that was saved since" {
 
 test "a refused move's retry leaves a scene where it was moved since" {
   with_server(() => {
-    show = readme_example().show
+    Cast { show, dee, .. } = readme_example()
     (path, body) = (show.path("scenes/2"), `{"starts":330}`)
-    refused = under("m1", show.designer).patch(path, body)
+    refused = under("m1", dee).patch(path, body)
     expect refused.status() == 409 and refused.text_at("code") == "change_too_quick"
     expect show.cue([(1, 1, 0, 60)]).status() == 204
     expect show.patch("scenes/2", `{"starts":340}`).status() == 204
 
-    retried = under("m1", show.designer).patch(path, body)
+    retried = under("m1", dee).patch(path, body)
     expect show.get("scenes").int_at("items.1.starts") == 340
     expect is_already_refused(retried)
-    expect under("m2", show.designer).patch(path, body).status() == 204
+    expect under("m2", dee).patch(path, body).status() == 204
     expect show.spares() == [10]
   })
 }
@@ -341,10 +341,10 @@ test "after any refusal, no route saves anything under that key until a day has 
 
 test "any other failure leaves the key unused" {
   with_server(() => {
-    Example { sue, gil, .. } = readme_example()
+    Cast { sue, gil, gil_id, .. } = readme_example()
     client = under("k", gil)
     expect measure(client, "hip", 950).status() == 403
-    expect assign_fitters(sue, 1, [4]).status() == 204
+    expect assign_fitters(sue, 1, [gil_id]).status() == 204
     expect client.put("/actors/1/measurements/hip?x=1", `{"millimeters":950}`).status() == 400
     expect client.post("/actors/1/notes", `{"text":"The database refuses \u0000"}`).status() == 400
     expect client.post("/actors/1/notes", " ".repeat(70_000)).status() == 413
@@ -358,9 +358,9 @@ test "asking for a new token neither uses a key nor heeds one" {
   with_server(() => {
     _ = readme_example()
     expect under("a", admin()).post("/accounts/99/token", "").status() == 404
-    expect under("a", admin()).delete("/accounts/5/token").status() == 204
+    expect under("a", admin()).delete("/accounts/4/token").status() == 204
     expect under("b", admin()).delete("/accounts/99/token").status() == 404
-    expect under("b", admin()).post("/accounts/5/token", "").status() == 201
+    expect under("b", admin()).post("/accounts/4/token", "").status() == 201
   })
 }
 
@@ -375,8 +375,8 @@ test "whatever two fitters send, a key's first write is its only one for a day" 
   steps: List<Step>,
 ) {
   with_server(() => {
-    Example { sue, fay, gil, .. } = readme_example()
-    expect assign_fitters(sue, 1, [3, 4]).status() == 204
+    Cast { sue, fay, gil, fay_id, gil_id, .. } = readme_example()
+    expect assign_fitters(sue, 1, [fay_id, gil_id]).status() == 204
     expect fay.delete("/actors/1/measurements/waist").status() == 204
     var hour = 0, used = Map<(Int, Int), KeyUse>(), expected = List<(Text, Int)>()
     for at, step in steps {
@@ -430,8 +430,8 @@ test "a write that waits for its key isn't saved if the one that has the key is 
 
 test "whatever fails, a move that's refused isn't kept, and its key is used once it's told so" {
   with_server(() => {
-    show = readme_example().show
-    move = under("k", show.designer).new_request("PATCH", show.path("scenes/2"), `{"starts":330}`)
+    Cast { show, dee, .. } = readme_example()
+    move = under("k", dee).new_request("PATCH", show.path("scenes/2"), `{"starts":330}`)
     first = simulate(() => move.send())
     expect show.get("scenes").int_at("items.1.starts") == 350
     if first.end is :status(409) {
@@ -443,10 +443,10 @@ test "whatever fails, a move that's refused isn't kept, and its key is used once
 
 test "a fitter who has since been taken off isn't told that a refused write was done" {
   with_server(() => {
-    Example { sue, fay, .. } = readme_example()
+    Cast { sue, fay, gil_id, .. } = readme_example()
     delete = under("k", fay).new_request("DELETE", "/actors/1/measurements/hip", "")
     expect delete.send().status() == 404
-    expect assign_fitters(sue, 1, [4]).status() == 204
+    expect assign_fitters(sue, 1, [gil_id]).status() == 204
     expect is_already_refused(delete.send())
   })
 }

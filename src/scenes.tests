@@ -37,10 +37,10 @@ test "a scene is only edited by a designer, through its own production" {
     expect other.patch("scenes/{ball}", `{"ends":400}`).status() == 404
     expect other.delete("scenes/{ball}").status() == 404
     expect other.get("scenes").int_at("items.size") == 0
-    expect show.designer.get("/productions/99/scenes").status() == 404
-    expect show.designer.delete("/productions/99/scenes/{ball}").status() == 404
+    expect show.caller.get("/productions/99/scenes").status() == 404
+    expect show.caller.delete("/productions/99/scenes/{ball}").status() == 404
 
-    fay = hire("Fay", "fitter").client
+    fay = hire("Fay", "fitter")
     expect fay.patch(show.path("scenes/{ball}"), `{"ends":400}`).status() == 403
     expect fay.get(show.path("scenes")).int_at("items.0.ends") == 300
   })

@@ -2,22 +2,24 @@
 import json
 import server/scenarios { Reply, TestClient }
 import ./harness {
-  Example, admin, assign_fitters, measure, measurements_of_ann, readme_example, with_server,
-  with_token,
+  Cast, admin, assign_fitters, hire, hire_with_id, measure, measurements_of_ann, readme_example,
+  with_server, with_token,
 }
 
 with scenarios
 
 test "a day's work goes on from the example in README.md" {
   with_server(() => {
-    example = readme_example()
-    add_an_actor_under_a_key(example)
+    cast = readme_example()
+    (hal_id, _) = hire_with_id("Hal", "fitter")
+    sam = hire("Sam", "supervisor")
+    add_an_actor_under_a_key(cast)
     hire_a_fitter_under_a_key()
-    retry_a_list_of_fitters(example)
-    fay = revoke_and_replace_fays_token(example)
-    hand_the_gown_to_bo(example)
-    try_to_be_in_two_places(example)
-    reach_the_limits(example.show.designer, fay)
+    retry_a_list_of_fitters(cast, sam, hal_id)
+    fay = revoke_and_replace_fays_token(cast)
+    hand_the_gown_to_bo(cast)
+    try_to_be_in_two_places(cast)
+    reach_the_limits(cast.dee, fay)
   })
 }
 
@@ -26,8 +28,8 @@ fn refusal(reply: Reply) -> Text {
   reply.text_at("code")
 }
 
-fn add_an_actor_under_a_key(example: Example) {
-  dee = example.show.designer.with_header("idempotency-key", "a1")
+fn add_an_actor_under_a_key(cast: Cast) {
+  dee = cast.dee.with_header("idempotency-key", "a1")
   expect dee.post("/nowhere", "").status() == 404
   for _ in 0..2 {
     added = dee.post("/actors", `{"name":"Bo"}`)
@@ -52,22 +54,22 @@ fn hire_a_fitter_under_a_key() {
   expect admin().get("/accounts").int_at("items.size") == 7
 }
 
-fn retry_a_list_of_fitters(example: Example) {
-  Example { sue, sam, .. } = example
+fn retry_a_list_of_fitters(cast: Cast, sam: TestClient, hal_id: Int) {
+  Cast { sue, fay_id, gil_id, .. } = cast
   tag = sue.get("/actors/1/fitters").header("etag")
   retrying = sue.with_header("if-match", tag).with_header("idempotency-key", "f1")
-  expect assign_fitters(retrying, 1, [3, 4]).status() == 204
-  expect assign_fitters(sam, 1, [3, 5]).status() == 204
-  expect assign_fitters(retrying, 1, [3, 4]).status() == 204
+  expect assign_fitters(retrying, 1, [fay_id, gil_id]).status() == 204
+  expect assign_fitters(sam, 1, [fay_id, hal_id]).status() == 204
+  expect assign_fitters(retrying, 1, [fay_id, gil_id]).status() == 204
   expect sue.get("/actors/1/fitters").json_at("fitters")
     == `[{"id":3,"name":"Fay"},{"id":5,"name":"Hal"}]`
 }
 
 // Returns Fay, with her new token.
-fn revoke_and_replace_fays_token(example: Example) -> TestClient {
+fn revoke_and_replace_fays_token(cast: Cast) -> TestClient {
   expect admin().delete("/accounts/3/token").status() == 204
-  expect example.fay.get("/actors/1/measurements").status() == 401
-  report = example.show.get("quick-changes")
+  expect cast.fay.get("/actors/1/measurements").status() == 401
+  report = cast.show.get("quick-changes")
   for end in ["from", "to"] {
     expect report.json_at("items.0.{end}.fitter") == `{"id":3,"name":"Fay"}`
   }
@@ -77,8 +79,8 @@ fn revoke_and_replace_fays_token(example: Example) -> TestClient {
   fay
 }
 
-fn hand_the_gown_to_bo(example: Example) {
-  show = example.show
+fn hand_the_gown_to_bo(cast: Cast) {
+  show = cast.show
   expect refusal(show.patch("assignments", recasting(99))) == "handover_too_quick"
   expect show.assignments() == [(1, 1, 1), (2, 1, 2)] and show.cue_times() == [(1, 1, 0, 270)]
 
@@ -100,8 +102,8 @@ fn recasting(late: Int) -> Text {
   ].join("") + "{late}}]}"
 }
 
-fn try_to_be_in_two_places(example: Example) {
-  show = example.show
+fn try_to_be_in_two_places(cast: Cast) {
+  show = cast.show
   longer_ball = show.patch("scenes/1", `{"ends":451}`)
   expect refusal(longer_ball) == "garment_on_two_actors"
   expect longer_ball.text_at("error")

@@ -1,13 +1,10 @@
 import json
 import keys
-import server/db { Schema }
 import server/scenarios { Reply, anonymous }
-import server/test_db
-import ./database
 import ./harness {
-  Cast, Show, admin, ball_id, coat_id, duel_id, fake_keys, hire, new_show, readme_plan, with_server,
+  Cast, Show, admin, ball_id, coat_id, duel_id, fake_keys, hire, new_show, readme_plan, run_after,
+  with_server,
 }
-import ./main
 
 with scenarios
 
@@ -137,14 +134,13 @@ test "a production that was stored before there were cues is timed as it was, an
     with Keys, keys.KeyChecks = fake_keys() {
   old_rows: Sql = """
     insert into production (name) values ('Hamlet');
-    insert into actor (name) values ('Ann'), ('Bo');
     insert into scene (production_id, name, starts, ends)
     values (1, 'Ball', 0, 300), (1, 'Duel', 330, 600);
     insert into garment (production_id, name, take_off_seconds, put_on_seconds)
     values (1, 'Coat', 10, 20);
     insert into assignment values (1, 1, 1, 1, 0, 300), (1, 2, 2, 1, 330, 600)
     """
-  test_db.run(main.main, database.Migrations.steps[..11], inserts: [old_rows], () => {
+  run_after(:create_cue, old_rows, () => {
     show = Show { id: 1, caller: hire("Dee", "designer") }
     expect changes(show) == [(2, 300, 330, 30, 30)] and show.cue_times().is_empty()
     expect refusal(show.patch("scenes/2", `{"starts":329}`)) == "handover_too_quick"

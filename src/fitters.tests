@@ -4,8 +4,8 @@ import tasks
 import server/scenarios { Call, TestClient }
 import server/test_db
 import ./harness {
-  Cast, assign_fitters, fake_keys, hire, hire_with_id, new_cast, new_show, readme_example,
-  run_server, send_behind, with_server,
+  Cast, assign_fitters, fake_keys, hire, hire_with_id, new_cast, new_show, open_connections,
+  readme_example, run_server, send_behind, with_server,
 }
 
 with scenarios
@@ -47,7 +47,7 @@ test "of lists that are saved at once, one is kept whole" {
   with_server(() => {
     (ann, sue) = (new_show().add_actor("Ann"), hire("Sue", "supervisor"))
     ids = List.filled_by(4, i => hire_with_id("Fitter {i}", "fitter").0)
-    _ = tasks.map_index(8, _ => sue.get("/actors"))  // This opens more connections.
+    open_connections(sue)
     statuses = simulate(only: [], () => {
       tasks.map_index(4, i => assign_fitters(sue, ann, [ids[i]]).status())
     })
@@ -132,7 +132,7 @@ test "of two supervisors who save what they read at once, the second is refused"
     Cast { sue, fay_id, .. } = readme_example()
     sam = hire("Sam", "supervisor")
     expect assign_fitters(sue, 1, start).status() == 204
-    _ = tasks.map_index(8, _ => sue.get("/actors"))  // This opens more connections.
+    open_connections(sue)
     (first, second) = send_behind(
       ["lock table actor_fitter in share mode"],
       having_read(sue).new_request("PUT", "/actors/1/fitters", `{"fitter_ids":[3]}`),
@@ -174,7 +174,7 @@ fn fitting_under_way() -> Cast {
   _ = cast.show.add_garment("Coat", 10, 20)
   expect fay.put("/actors/1/measurements/waist", `{"millimeters":713}`).status() == 204
   expect fay.post("/actors/1/notes", `{"garment_id":1,"text":"Waist 713"}`).status() == 201
-  _ = tasks.map_index(8, _ => fay.get("/actors"))  // This opens more connections.
+  open_connections(fay)
   cast
 }
 

@@ -1,15 +1,11 @@
 import json
 import keys
 import tasks
-import server/db { Schema }
 import server/scenarios { Reply, TestClient, anonymous, kill, start }
-import server/test_db
-import ./database
 import ./harness {
   Cast, admin, assign_fitters, coat_id, fake_keys, gown_id, hire, hire_with_id, new_cast,
-  readme_example, run_server, send_behind, with_server,
+  open_connections, readme_example, run_after, run_server, send_behind, with_server,
 }
-import ./main
 
 with scenarios
 
@@ -37,7 +33,7 @@ test "a note is kept if its garment is cut while it's being saved"
   run_server(() => {
     Cast { show, dee, fay, ann, .. } = new_cast()
     (path, coat) = ("/actors/{ann}/notes", show.add_garment("Coat", 10, 20))
-    _ = tasks.map_index(8, _ => fay.get("/actors"))  // This opens more connections.
+    open_connections(fay)
     (note, cut) = send_behind(
       ["lock table note_counter in share mode"],
       fay.new_request("POST", path, `{"garment_id":1,"text":"Hem"}`),
@@ -99,7 +95,7 @@ test "notes that are written at once each get an id" {
   with_server(() => {
     Cast { sue, fay, gil, fay_id, gil_id, ann, .. } = new_cast()
     expect assign_fitters(sue, ann, [fay_id, gil_id]).status() == 204
-    _ = tasks.map_index(8, _ => sue.get("/actors"))  // This opens more connections.
+    open_connections(sue)
     fitters = [fay, gil]
     ids = tasks.map_index(4, i => {
       fitters[i % 2].post("/actors/{ann}/notes", `{"text":"Hem"}`).int_at("id")
@@ -112,12 +108,10 @@ test "notes that are written at once each get an id" {
 test "notes from before they were numbered by actor keep their ids"
     with Keys, keys.KeyChecks = fake_keys() {
   old_rows: Sql = """
-    insert into account (name, role) values ('Flo', 'fitter');
-    insert into actor (name) values ('Ann'), ('Bo');
     insert into fitting_note (actor_id, text, written_by, written_at)
     values (1, 'Hem', 1, now()), (2, 'Cuffs', 1, now()), (1, 'Collar', 1, now())
     """
-  test_db.run(main.main, database.Migrations.steps[..10], inserts: [old_rows], () => {
+  run_after(:number_notes_by_actor, old_rows, () => {
     (sue, (fay_id, fay)) = (hire("Sue", "supervisor"), hire_with_id("Fay", "fitter"))
     expect assign_fitters(sue, 1, [fay_id]).status() == 204
     expect fay.post("/actors/1/notes", `{"text":"Waist"}`).int_at("id") == 4
@@ -129,13 +123,11 @@ test "notes from before they were numbered by actor keep their ids"
 test "at that upgrade an actor goes on from their highest remaining id, and reuses none after it"
     with Keys, keys.KeyChecks = fake_keys() {
   old_rows: Sql = """
-    insert into account (name, role) values ('Flo', 'fitter');
-    insert into actor (name) values ('Ann'), ('Bo');
     insert into fitting_note (actor_id, text, written_by, written_at)
     values (1, 'Raise the hem', 1, now()), (1, 'Mistake', 1, now()), (2, 'Cuffs', 1, now());
     delete from fitting_note where id >= 2
     """
-  test_db.run(main.main, database.Migrations.steps[..10], inserts: [old_rows], () => {
+  run_after(:number_notes_by_actor, old_rows, () => {
     (sue, (fay_id, fay)) = (hire("Sue", "supervisor"), hire_with_id("Fay", "fitter"))
     for actor in [1, 2] { expect assign_fitters(sue, actor, [fay_id]).status() == 204 }
     expect write_note(fay, 1, none, "Waist") == 2
@@ -253,7 +245,7 @@ test "a page agrees with its total, though notes are saved while it's being read
     Cast { show, sue, fay, gil, fay_id, gil_id, ann, .. } = new_cast()
     coat = show.add_garment("Coat", 10, 20)
     expect assign_fitters(sue, ann, [fay_id, gil_id]).status() == 204
-    _ = tasks.map_index(8, _ => sue.get("/actors"))  // This opens more connections.
+    open_connections(sue)
     path = show.path("garments/{coat}/notes")
     (pages, _) = simulate(
       only: [],

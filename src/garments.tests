@@ -1,8 +1,9 @@
 import keys
 import sql
-import tasks
 import server/scenarios
-import ./harness { Cast, fake_keys, hire, new_cast, new_show, run_server, send_behind, with_server }
+import ./harness {
+  Cast, fake_keys, hire, new_cast, new_show, open_connections, run_server, send_behind, with_server,
+}
 
 with scenarios
 
@@ -58,7 +59,7 @@ test "a write that races with its garment's cut is either done first or gets 404
     Cast { show, dee, fay, .. } = new_cast()
     _ = show.add_scene("Ball", 0, 300)
     coat = show.add_garment("Coat", 10, 20)
-    _ = tasks.map_index(8, _ => show.get("garments"))  // This opens more connections.
+    open_connections(dee)
     writer = if path.starts_with("/actors") { fay } else { dee }
     write = writer.new_request(method, path, body)
     cut = dee.new_request("DELETE", show.path("garments/{coat}"), "")

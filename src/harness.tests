@@ -23,6 +23,24 @@ pub fn with_server(scene: fn()) {
 // For a scene that connects to the database itself, whose test has to provide the keys.
 pub fn run_server(scene: fn()) { test_db.run(main.main, database.Migrations.steps, scene) }
 
+// A migration that changes what's stored, and how many come before it in database.stet.
+pub table Upgrade           | earlier_steps: Size {
+  number_notes_by_actor     | 10
+  create_cue                | 11
+  index_measurement_by_name | 13
+}
+
+// Starts the server on a database from just before that migration. It has the fitter Flo as account
+// 1, the actors Ann and Bo, and `old_rows`. The test has to provide the keys.
+pub fn run_after(upgrade: Upgrade, old_rows: Sql, scene: fn()) {
+  people: Sql = """
+    insert into account (name, role) values ('Flo', 'fitter');
+    insert into actor (name) values ('Ann'), ('Bo')
+    """
+  old_steps = database.Migrations.steps[..upgrade.earlier_steps]
+  test_db.run(main.main, old_steps, inserts: [people, old_rows], scene)
+}
+
 pub fn with_token(name: Str, token: Str) -> TestClient {
   as_user(name).with_header("authorization", "Bearer {token}")
 }
@@ -198,6 +216,12 @@ pub fn measurements_of_ann(fitter: TestClient) -> List<(Text, Int)> {
   listed = json.parse(fitter.get("/actors/1/measurements").body)
   listed.at("items").items().map(one => (one.at("name").text(), one.at("millimeters").int()))
 }
+
+// ## Requests at once
+
+// Has the server open several connections to the database. Call it before a race, or the first
+// request would finish while the others were still connecting.
+pub fn open_connections(member: TestClient) { _ = tasks.map_index(8, _ => member.get("/actors")) }
 
 pub data Answer { reply: Reply, was_held_up: Bool }
 

@@ -1,14 +1,10 @@
 import keys
 import tasks
-import server/db { Schema }
 import server/scenarios { anonymous, checkpoint }
-import server/test_db
-import ./database
 import ./harness {
   Cast, admin, assign_fitters, fake_keys, hire, hire_with_id, measure, measurements_of_ann,
-  new_cast, readme_example, with_server,
+  new_cast, open_connections, readme_example, run_after, with_server,
 }
-import ./main
 
 with scenarios
 
@@ -118,14 +114,12 @@ test "a correction replaces the figure, however its name is capitalized" {
 test "twins from before are listed until their name is saved or deleted"
     with Keys, keys.KeyChecks = fake_keys() {
   old_rows: Sql = """
-    insert into account (name, role) values ('Flo', 'fitter');
-    insert into actor (name) values ('Ann'), ('Bo');
     insert into measurement (actor_id, name, millimeters, taken_by, taken_at)
     values (1, 'waist', 710, 1, now()), (1, 'Waist', 740, 1, now()), (1, ' waist ', 750, 1, now()),
       (1, 'hip', 950, 1, now()), (1, 'HIP', 960, 1, now()),
       (2, 'Waist', 800, 1, now()), (2, 'hip', 900, 1, now())
     """
-  test_db.run(main.main, database.Migrations.steps[..13], inserts: [old_rows], () => {
+  run_after(:index_measurement_by_name, old_rows, () => {
     (sue, (fay_id, fay)) = (hire("Sue", "supervisor"), hire_with_id("Fay", "fitter"))
     for actor in [1, 2] { expect assign_fitters(sue, actor, [fay_id]).status() == 204 }
     expect measurements_of_ann(fay)
@@ -177,7 +171,7 @@ test "of spellings that are saved at once, one is kept with its own figure" {
   with_server(() => {
     Cast { sue, fay, gil, fay_id, gil_id, .. } = readme_example()
     expect assign_fitters(sue, 1, [fay_id, gil_id]).status() == 204
-    _ = tasks.map_index(8, _ => fay.get("/actors"))  // This opens more connections.
+    open_connections(fay)
     (fitters, names) = ([fay, gil], ["Waist", "WAIST", "waisT", "wAist"])
     statuses = simulate(only: [], () => {
       tasks.map_index(4, i => measure(fitters[i % 2], names[i], 700 + i).status())

@@ -1,7 +1,7 @@
 import json
 import tasks
 import server/scenarios
-import ./harness { Show, hire, new_show, with_server }
+import ./harness { Show, hire, new_show, open_connections, with_server }
 import ./rehearsal
 
 with scenarios
@@ -157,8 +157,7 @@ test "a plan may reach its limit on cues but not pass it" {
 // ## Designers who save at once
 
 fn with_second_designer(show: Show) -> List<Show> {
-  // This opens more connections. Otherwise the first edit would finish while the others connect.
-  _ = tasks.map_index(8, _ => show.get("scenes"))
+  open_connections(show.caller)
   [copy show, show.called_by(hire("Dan", "designer"))]
 }
 

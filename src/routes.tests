@@ -1,13 +1,12 @@
 import keys
-import tasks
 import server/db { Schema }
 import server/scenarios { TestClient, anonymous, kill, move_clock, start }
 import server/test_db
 import ./accounts
 import ./database
 import ./harness {
-  Cast, admin, assign_fitters, fake_keys, hire, measure, measurements_of_ann, readme_example,
-  run_server, send_behind, with_server,
+  Cast, admin, assign_fitters, fake_keys, hire, measure, measurements_of_ann, open_connections,
+  readme_example, run_server, send_behind, with_server,
 }
 
 with scenarios
@@ -415,7 +414,7 @@ test "a write that waits for its key isn't saved if the one that has the key is 
   (method, body) = each(("DELETE", ""), ("PUT", `{"millimeters":950}`))
   run_server(() => {
     fay = readme_example().fay
-    _ = tasks.map_index(8, _ => fay.get("/actors"))  // This opens more connections.
+    open_connections(fay)
     (first, second) = send_behind(
       ["lock table measurement in share mode"],
       under("k", fay).new_request("DELETE", "/actors/1/measurements/hip", ""),

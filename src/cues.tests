@@ -1,9 +1,9 @@
 import json
 import keys
-import server/scenarios { Reply, anonymous }
+import server/scenarios { anonymous }
 import ./harness {
-  Cast, Show, admin, ball_id, coat_id, duel_id, fake_keys, hire, new_show, readme_plan, run_after,
-  with_server,
+  Cast, Show, admin, ball_id, coat_id, conflict_code, duel_id, fake_keys, hire, new_show,
+  readme_plan, run_after, with_server,
 }
 
 with scenarios
@@ -109,11 +109,6 @@ test "all staff list cues, and nobody else" {
   })
 }
 
-fn refusal(reply: Reply) -> Text {
-  expect reply.status() == 409
-  reply.text_at("code")
-}
-
 // Returns each of the report's changes as (actor who enters, exits, enters, available, needed).
 fn changes(show: Show) -> List<(Int, Int, Int, Int, Int)> {
   report = json.parse(show.get("quick-changes").body)
@@ -143,7 +138,7 @@ test "a production that was stored before there were cues is timed as it was, an
   run_after(:create_cue, old_rows, () => {
     show = Show { id: 1, caller: hire("Dee", "designer") }
     expect changes(show) == [(2, 300, 330, 30, 30)] and show.cue_times().is_empty()
-    expect refusal(show.patch("scenes/2", `{"starts":329}`)) == "handover_too_quick"
+    expect conflict_code(show.patch("scenes/2", `{"starts":329}`)) == "handover_too_quick"
     expect show.cue([(1, 1, 0, 100)]).status() == 204
     expect show.patch("scenes/2", `{"starts":230}`).status() == 204
     expect changes(show) == [(2, 200, 230, 30, 30)]
@@ -156,7 +151,7 @@ test "the cases that cues were asked for with, which go on from the example in R
     (ball, duel, coat, bo) = (ball_id, duel_id, coat_id, show.add_fitted_actor("Bo", sue, gil_id))
 
     // Leaving early and coming on late make time for a change.
-    expect refusal(show.patch("scenes/{duel}", `{"starts":300}`)) == "change_too_quick"
+    expect conflict_code(show.patch("scenes/{duel}", `{"starts":300}`)) == "change_too_quick"
     expect show.cue([(ball, ann, 0, 70), (duel, ann, 15, 0)]).status() == 204
     expect show.patch("scenes/{duel}", `{"starts":300}`).status() == 204
     expect changes(show) == [(ann, 230, 315, 85, 80)] and show.spares() == [5]
@@ -164,21 +159,23 @@ test "the cases that cues were asked for with, which go on from the example in R
     expect show.get("quick-changes").int_at("items.0.from.scene.ends") == 300
 
     // Only the result of a request is checked.
-    expect refusal(show.cue([], clear: [(duel, ann)])) == "change_too_quick"
+    expect conflict_code(show.cue([], clear: [(duel, ann)])) == "change_too_quick"
     expect show.cue_times() == [(ball, ann, 0, 230), (duel, ann, 315, 600)]
     expect show.cue([(ball, ann, 0, 80)], clear: [(duel, ann)]).status() == 204
     expect changes(show) == [(ann, 220, 300, 80, 80)]
 
     // A cue follows its scene, so long as it leaves time on stage.
-    expect refusal(show.patch("scenes/{ball}", `{"ends":80}`)) == "no_time_on_stage"
-    expect refusal(show.cue([(duel, ann, 200, 100)])) == "no_time_on_stage"
+    expect conflict_code(show.patch("scenes/{ball}", `{"ends":80}`)) == "no_time_on_stage"
+    expect conflict_code(show.cue([(duel, ann, 200, 100)])) == "no_time_on_stage"
     expect show.patch("scenes/{ball}", `{"ends":290}`).status() == 204
     expect show.cue_times() == [(ball, ann, 0, 210)] and show.spares() == [10]
 
     // A garment passes between actors within a scene.
     (ann_leaves, lent) = ([(duel, ann, 0, 260)][..], [(duel, bo, coat)])
-    expect refusal(show.cue(ann_leaves + [(duel, bo, 39, 0)], add: lent)) == "garment_on_two_actors"
-    expect refusal(show.cue(ann_leaves + [(duel, bo, 69, 0)], add: lent)) == "handover_too_quick"
+    expect conflict_code(show.cue(ann_leaves + [(duel, bo, 39, 0)], add: lent))
+      == "garment_on_two_actors"
+    expect conflict_code(show.cue(ann_leaves + [(duel, bo, 69, 0)], add: lent))
+      == "handover_too_quick"
     expect show.cue(ann_leaves + [(duel, bo, 70, 0)], add: lent).status() == 204
     expect changes(show) == [(ann, 210, 300, 90, 80), (bo, 340, 370, 30, 30)]
     fields = ["kind", "put_on.0.name", "from.actor.name", "from.scene.name", "to.scene.name"]
@@ -190,7 +187,7 @@ test "the cases that cues were asked for with, which go on from the example in R
     expect show.assign([(ghost, bo, cloak)]).status() == 204
     so_far = changes(show)
     expect so_far == [(ann, 210, 300, 90, 80), (bo, 340, 370, 30, 30), (bo, 345, 370, 25, 25)]
-    expect refusal(show.cue([(ghost, ann, 0, 0)])) == "actor_in_two_scenes"
+    expect conflict_code(show.cue([(ghost, ann, 0, 0)])) == "actor_in_two_scenes"
 
     // A cue puts an actor on stage with no garment.
     (cy, hat) = (show.add_actor("Cy"), show.add_garment("Hat", 10, 20))
@@ -200,7 +197,8 @@ test "the cases that cues were asked for with, which go on from the example in R
     expect show.patch("assignments", "\{\"set_cues\":[{bare}]}").status() == 204
     expect changes(show).filter(change => change.0 == cy)
       == [(cy, 290, 310, 20, 10), (cy, 345, 365, 20, 20)]
-    expect refusal(show.patch("garments/{hat}", `{"put_on_seconds":21}`)) == "change_too_quick"
+    expect conflict_code(show.patch("garments/{hat}", `{"put_on_seconds":21}`))
+      == "change_too_quick"
 
     // Cues go with a scene, and stay without their assignments.
     expect show.delete("scenes/{ghost}").status() == 204

@@ -4,8 +4,8 @@ import tasks
 import server/scenarios { Call, TestClient }
 import server/test_db
 import ./harness {
-  Cast, assign_fitters, fake_keys, hire, hire_with_id, new_cast, new_show, open_connections,
-  readme_example, run_server, send_behind, with_server,
+  Cast, assign_fitters, fake_keys, hire, hire_with_id, measure, new_cast, new_show,
+  open_connections, readme_example, run_server, send_behind, with_server,
 }
 
 with scenarios
@@ -172,7 +172,7 @@ fn fitting_under_way() -> Cast {
   cast = new_cast()
   fay = cast.fay
   _ = cast.show.add_garment("Coat", 10, 20)
-  expect fay.put("/actors/1/measurements/waist", `{"millimeters":713}`).status() == 204
+  expect measure(fay, cast.ann, "waist", 713).status() == 204
   expect fay.post("/actors/1/notes", `{"garment_id":1,"text":"Waist 713"}`).status() == 201
   open_connections(fay)
   cast

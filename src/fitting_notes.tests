@@ -3,8 +3,9 @@ import keys
 import tasks
 import server/scenarios { Reply, TestClient, anonymous, kill, start }
 import ./harness {
-  Cast, admin, assign_fitters, coat_id, fake_keys, gown_id, hire, hire_with_id, new_cast,
-  open_connections, readme_example, run_after, run_server, send_behind, with_server,
+  Cast, admin, assign_fitters, coat_id, conflict_code, fake_keys, gown_id, hire, hire_with_id,
+  new_cast, open_connections, readme_example, run_after, run_server, send_behind, under,
+  with_server,
 }
 
 with scenarios
@@ -70,9 +71,9 @@ test "only an actor's current fitters reach the notes" {
 test "a retry doesn't add a note twice" {
   with_server(() => {
     Cast { fay, ann, .. } = new_cast()
-    (path, retrying) = ("/actors/{ann}/notes", fay.with_header("idempotency-key", "k"))
+    (path, retrying) = ("/actors/{ann}/notes", under("k", fay))
     expect retrying.post(path, `{"text":"Hem"}`).status() == 201
-    expect retrying.post(path, `{"text":"Hem"}`).text_at("code") == "already_done"
+    expect conflict_code(retrying.post(path, `{"text":"Hem"}`)) == "already_done"
     expect fay.get(path).int_at("items.size") == 1
   })
 }

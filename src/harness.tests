@@ -47,6 +47,17 @@ pub fn with_token(name: Str, token: Str) -> TestClient {
 
 pub fn admin() -> TestClient { with_token("admin", admin_token) }
 
+// Returns a client who sends this Idempotency-Key.
+pub fn under(key: Str, client: TestClient) -> TestClient {
+  client.with_header("idempotency-key", key)
+}
+
+// Returns the code of a reply, which has to be a 409.
+pub fn conflict_code(reply: Reply) -> Text {
+  expect reply.status() == 409
+  reply.text_at("code")
+}
+
 // Returns the new account's id, and a client who has its token.
 pub fn hire_with_id(name: Str, role: Str) -> (Int, TestClient) {
   added = admin().post("/accounts", json.object().put("name", name).put("role", role).finish())
@@ -203,17 +214,19 @@ pub fn readme_example() -> Cast {
   Cast { show, fay, ann, .. } = cast
   expect show.cue([(ball_id, ann, 0, 30)]).status() == 204
   expect show.patch("scenes/{duel_id}", `{"starts":350}`).status() == 204
-  expect measure(fay, "waist", 710).status() == 204
+  expect measure(fay, ann, "waist", 710).status() == 204
   cast
 }
 
-pub fn measure(fitter: TestClient, name: Str, millimeters: Int) -> Reply {
+// ## A fitter's work
+
+pub fn measure(fitter: TestClient, actor: Int, name: Str, millimeters: Int) -> Reply {
   body = json.object().put("millimeters", millimeters).finish()
-  fitter.put("/actors/1/measurements/{name.percent_encode()}", body)
+  fitter.put("/actors/{actor}/measurements/{name.percent_encode()}", body)
 }
 
-pub fn measurements_of_ann(fitter: TestClient) -> List<(Text, Int)> {
-  listed = json.parse(fitter.get("/actors/1/measurements").body)
+pub fn measurements_of(fitter: TestClient, actor: Int) -> List<(Text, Int)> {
+  listed = json.parse(fitter.get("/actors/{actor}/measurements").body)
   listed.at("items").items().map(one => (one.at("name").text(), one.at("millimeters").int()))
 }
 

@@ -2,10 +2,10 @@
 import json
 import server/access_test { Customer }
 import server/request_search
-import server/scenarios { anonymous }
+import server/scenarios { Reply, TestClient, anonymous }
 import server/test_db
 import server/two_worlds
-import ./harness { Cast, Show, admin, assign_fitters, new_cast, with_server }
+import ./harness { Cast, Show, admin, assign_fitters, measure, new_cast, with_server }
 
 with scenarios
 
@@ -31,8 +31,8 @@ test "no reply to anyone else depends on an actor's measurements or notes" {
     _ = worlds.secretly_either(
       owner: fay,
       outsiders: [gil, dee, sue, admin(), anonymous()],
-      () => fit(fay, ann, "waist", 713),
-      () => fit(fay, ann, "chest", 1_040),
+      () => measure_and_note(fay, ann, "waist", 713),
+      () => measure_and_note(fay, ann, "chest", 1_040),
     )
 
     expect show.patch("scenes/2", `{"starts":329}`).status() == 409
@@ -49,12 +49,12 @@ test "nobody else can tell whether an actor has measurements or notes, or how ma
 
     // Ann has three of each in one world, and none in the other.
     _ = worlds.secretly(owner: fay, outsiders: [gil, dee, sue, admin(), anonymous()], () => {
-      for name in ["hip", "neck"] { expect fit(fay, ann, name, 802).status() == 201 }
-      fit(fay, ann, "waist", 713)
+      for name in ["hip", "neck"] { expect measure_and_note(fay, ann, name, 802).status() == 201 }
+      measure_and_note(fay, ann, "waist", 713)
     })
 
     // Bo's rows share their tables with Ann's, and his notes are about the same coat.
-    for name in ["waist", "chest"] { expect fit(gil, bo, name, 900).status() == 201 }
+    for name in ["waist", "chest"] { expect measure_and_note(gil, bo, name, 900).status() == 201 }
     worlds.also_get([
       "/actors/{bo}/notes?limit=1",
       "/actors/{bo}/measurements?limit=1",
@@ -64,9 +64,9 @@ test "nobody else can tell whether an actor has measurements or notes, or how ma
   })
 }
 
-fn fit(fitter: scenarios.TestClient, actor: Int, name: Str, millimeters: Int) -> scenarios.Reply {
-  body = json.object().put("millimeters", millimeters).finish()
-  expect fitter.put("/actors/{actor}/measurements/{name}", body).status() == 204
+// Saves a measurement, and a note about the coat that quotes it.
+fn measure_and_note(fitter: TestClient, actor: Int, name: Str, millimeters: Int) -> Reply {
+  expect measure(fitter, actor, name, millimeters).status() == 204
   note = json.object().put("garment_id", 1).put("text", "Let out the {name} to {millimeters} mm")
   fitter.post("/actors/{actor}/notes", note.finish())
 }
@@ -76,7 +76,7 @@ fn set_up_department(_name: Str) -> Customer {
   Cast { show, dee, sue, fay, gil_id, ann, .. } = new_cast()
   bo = show.add_fitted_actor("Bo", sue, gil_id)
   stage_quick_changes(show, ann, bo)
-  expect fit(fay, ann, "natural-waist", 713).status() == 201
+  expect measure_and_note(fay, ann, "natural-waist", 713).status() == 201
   for list in ["/actors", show.path("scenes"), show.path("garments"), show.path("cues")] {
     next = dee.get("{list}?limit=1").text_at("next")
     expect dee.get("{list}?after={next}").status() == 200

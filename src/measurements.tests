@@ -2,8 +2,8 @@ import keys
 import tasks
 import server/scenarios { anonymous, checkpoint }
 import ./harness {
-  Cast, admin, assign_fitters, fake_keys, hire, hire_with_id, measure, measurements_of_ann,
-  new_cast, open_connections, readme_example, run_after, with_server,
+  Cast, admin, assign_fitters, conflict_code, fake_keys, hire, hire_with_id, measure,
+  measurements_of, new_cast, open_connections, readme_example, run_after, under, with_server,
 }
 
 with scenarios
@@ -12,10 +12,10 @@ test "an actor's fitter takes, corrects and deletes measurements" {
   with_server(() => {
     Cast { fay, fay_id, ann, .. } = new_cast()
     path = "/actors/{ann}/measurements"
-    expect fay.put("{path}/waist", `{"millimeters":700}`).status() == 204
-    expect fay.put("{path}/waist", `{"millimeters":713}`).status() == 204
-    expect fay.put("{path}/inside%20leg", `{"millimeters":802}`).status() == 204
-    expect fay.put("{path}/waist", `{"millimeters":0}`).status() == 400
+    expect measure(fay, ann, "waist", 700).status() == 204
+    expect measure(fay, ann, "waist", 713).status() == 204
+    expect measure(fay, ann, "inside leg", 802).status() == 204
+    expect measure(fay, ann, "waist", 0).status() == 400
     expect fay.get(path).text_at("items.0.name") == "inside leg"
     expect fay.delete("{path}/inside%20leg").status() == 204
     expect fay.delete("{path}/inside%20leg").status() == 404
@@ -31,10 +31,10 @@ test "nobody else reads or changes them, not even another actor's fitter" {
     Cast { show, dee, sue, fay, gil, gil_id, ann, .. } = new_cast()
     bo = show.add_fitted_actor("Bo", sue, gil_id)
     path = "/actors/{ann}/measurements"
-    expect fay.put("{path}/waist", `{"millimeters":713}`).status() == 204
+    expect measure(fay, ann, "waist", 713).status() == 204
     for outsider in [admin(), sue, dee, gil] {
       expect outsider.get(path).status() == 403
-      expect outsider.put("{path}/waist", `{"millimeters":1}`).status() == 403
+      expect measure(outsider, ann, "waist", 1).status() == 403
       expect outsider.delete("{path}/waist").status() == 403
     }
 
@@ -48,15 +48,15 @@ test "nobody else reads or changes them, not even another actor's fitter" {
 test "a fitter who is replaced loses even what they measured, and the new one gains it" {
   with_server(() => {
     Cast { sue, fay, gil, gil_id, ann, .. } = new_cast()
-    (path, retrying) = ("/actors/{ann}/measurements", fay.with_header("idempotency-key", "k"))
-    expect retrying.put("{path}/waist", `{"millimeters":713}`).status() == 204
+    (path, retrying) = ("/actors/{ann}/measurements", under("k", fay))
+    expect measure(retrying, ann, "waist", 713).status() == 204
     expect assign_fitters(sue, ann, [gil_id]).status() == 204
     expect fay.get(path).status() == 403
-    expect fay.put("{path}/waist", `{"millimeters":1}`).status() == 403
+    expect measure(fay, ann, "waist", 1).status() == 403
 
     // Her retry only tells her that she had sent it before.
-    retried = retrying.put("{path}/waist", `{"millimeters":1}`)
-    expect retried.status() == 409 and retried.text_at("code") == "already_done"
+    retried = measure(retrying, ann, "waist", 1)
+    expect conflict_code(retried) == "already_done"
     expect gil.get(path).int_at("items.0.millimeters") == 713
   })
 }
@@ -70,7 +70,7 @@ test "a measurement isn't in an error or the log" {
       expect refused.status() == 400 and not refused.body.contains("713")
     }
 
-    expect fay.put(path, `{"millimeters":7139}`).status() == 204
+    expect measure(fay, ann, "waist", 7_139).status() == 204
     expect not since.was_logged("7139")
   })
 }
@@ -79,14 +79,14 @@ test "a retry doesn't undo a measurement that was taken since" {
   (method, body) = each(("PUT", `{"millimeters":700}`), ("DELETE", ""))
   with_server(() => {
     Cast { fay, ann, .. } = new_cast()
-    (path, retrying) = ("/actors/{ann}/measurements", fay.with_header("idempotency-key", "k"))
-    expect fay.put("{path}/waist", `{"millimeters":690}`).status() == 204
+    (path, retrying) = ("/actors/{ann}/measurements", under("k", fay))
+    expect measure(fay, ann, "waist", 690).status() == 204
     expect retrying.call(method, "{path}/waist", body).status() == 204
-    expect fay.put("{path}/waist", `{"millimeters":713}`).status() == 204
+    expect measure(fay, ann, "waist", 713).status() == 204
 
     retried = retrying.call(method, "{path}/waist", body)
     expect fay.get(path).int_at("items.0.millimeters") == 713
-    expect retried.status() == 409 and retried.text_at("code") == "already_done"
+    expect conflict_code(retried) == "already_done"
   })
 }
 
@@ -94,19 +94,20 @@ test "a retry doesn't undo a measurement that was taken since" {
 
 test "a correction replaces the figure, however its name is capitalized" {
   with_server(() => {
-    Cast { sue, fay, gil, fay_id, gil_id, .. } = readme_example()
-    expect assign_fitters(sue, 1, [fay_id, gil_id]).status() == 204
-    expect measure(gil, "hip", 950).status() == 204 and measure(fay, "neck", 330).status() == 204
+    Cast { sue, fay, gil, fay_id, gil_id, ann, .. } = readme_example()
+    expect assign_fitters(sue, ann, [fay_id, gil_id]).status() == 204
+    expect measure(gil, ann, "hip", 950).status() == 204
+      and measure(fay, ann, "neck", 330).status() == 204
 
-    expect measure(gil, "Waist ", 740).status() == 204
-    expect measurements_of_ann(fay) == [("Waist", 740), ("hip", 950), ("neck", 330)]
+    expect measure(gil, ann, "Waist ", 740).status() == 204
+    expect measurements_of(fay, ann) == [("Waist", 740), ("hip", 950), ("neck", 330)]
     expect fay.get("/actors/1/measurements").int_at("items.0.taken_by") == 4
     expect fay.delete("/actors/1/measurements/WAIST").status() == 204
-    expect measurements_of_ann(fay) == [("hip", 950), ("neck", 330)]
+    expect measurements_of(fay, ann) == [("hip", 950), ("neck", 330)]
 
-    expect measure(fay, "Épaule", 400).status() == 204
-      and measure(fay, "épaule", 410).status() == 204
-    expect measurements_of_ann(fay)
+    expect measure(fay, ann, "Épaule", 400).status() == 204
+      and measure(fay, ann, "épaule", 410).status() == 204
+    expect measurements_of(fay, ann)
       == [("hip", 950), ("neck", 330), ("Épaule", 400), ("épaule", 410)]
   })
 }
@@ -121,15 +122,16 @@ test "twins from before are listed until their name is saved or deleted"
     """
   run_after(:index_measurement_by_name, old_rows, () => {
     (sue, (fay_id, fay)) = (hire("Sue", "supervisor"), hire_with_id("Fay", "fitter"))
-    for actor in [1, 2] { expect assign_fitters(sue, actor, [fay_id]).status() == 204 }
-    expect measurements_of_ann(fay)
+    (ann, bo) = (1, 2)
+    for actor in [ann, bo] { expect assign_fitters(sue, actor, [fay_id]).status() == 204 }
+    expect measurements_of(fay, ann)
       == [(" waist ", 750), ("HIP", 960), ("Waist", 740), ("hip", 950), ("waist", 710)]
 
-    expect measure(fay, "waist", 720).status() == 204
-    expect measurements_of_ann(fay) == [("HIP", 960), ("hip", 950), ("waist", 720)]
+    expect measure(fay, ann, "waist", 720).status() == 204
+    expect measurements_of(fay, ann) == [("HIP", 960), ("hip", 950), ("waist", 720)]
     expect fay.delete("/actors/1/measurements/Hip").status() == 204
-    expect measurements_of_ann(fay) == [("waist", 720)]
-    expect fay.get("/actors/2/measurements").int_at("items.size") == 2
+    expect measurements_of(fay, ann) == [("waist", 720)]
+    expect measurements_of(fay, bo).size == 2
   })
 }
 
@@ -149,7 +151,7 @@ data Step { is_delete: Bool, which: Which, spelling: Few, spaces_before: Few, sp
 
 test "an actor has each measurement once, as it was last saved and spelled" (steps: List<Step>) {
   with_server(() => {
-    fay = new_cast().fay
+    Cast { fay, ann, .. } = new_cast()
     var expected = Map<Int, (Text, Int)>()
     for at, step in steps {
       name = spellings[step.which][step.spelling]
@@ -159,26 +161,26 @@ test "an actor has each measurement once, as it was last saved and spelled" (ste
         expect fay.delete("/actors/1/measurements/{sent.percent_encode()}").status() == status
       } else {
         expected[step.which] = (name, at + 1)
-        expect measure(fay, sent, at + 1).status() == 204
+        expect measure(fay, ann, sent, at + 1).status() == 204
       }
 
-      expect measurements_of_ann(fay) == expected.values().sorted()
+      expect measurements_of(fay, ann) == expected.values().sorted()
     }
   })
 }
 
 test "of spellings that are saved at once, one is kept with its own figure" {
   with_server(() => {
-    Cast { sue, fay, gil, fay_id, gil_id, .. } = readme_example()
-    expect assign_fitters(sue, 1, [fay_id, gil_id]).status() == 204
+    Cast { sue, fay, gil, fay_id, gil_id, ann, .. } = readme_example()
+    expect assign_fitters(sue, ann, [fay_id, gil_id]).status() == 204
     open_connections(fay)
     (fitters, names) = ([fay, gil], ["Waist", "WAIST", "waisT", "wAist"])
     statuses = simulate(only: [], () => {
-      tasks.map_index(4, i => measure(fitters[i % 2], names[i], 700 + i).status())
+      tasks.map_index(4, i => measure(fitters[i % 2], ann, names[i], 700 + i).status())
     })
 
     expect statuses == [204, 204, 204, 204]
-    listed = measurements_of_ann(fay)
+    listed = measurements_of(fay, ann)
     expect listed.size == 1 and listed[0].0 == names[listed[0].1 - 700]
   })
 }

@@ -1,7 +1,7 @@
 import json
 import tasks
 import server/scenarios
-import ./harness { Show, hire, new_show, open_connections, with_server }
+import ./harness { Show, conflict_code, hire, new_show, open_connections, with_server }
 import ./rehearsal
 
 with scenarios
@@ -29,7 +29,7 @@ test "an assignment is refused if the actor has no time to change" {
     expect show.assign([(ball, ann, coat), (duel, ann, hat)]).status() == 204
 
     refused = show.assign([(duel, ann, cape)])
-    expect refused.status() == 409 and refused.text_at("code") == "change_too_quick"
+    expect conflict_code(refused) == "change_too_quick"
     expect refused.text_at("error")
       == "actor 1 needs 31 s to change between scenes 1 and 2, and would have 30 s"
     expect show.assignments() == [(ball, ann, coat), (duel, ann, hat)]
@@ -42,7 +42,7 @@ test "an assignment is refused if garments have no time to pass between actors" 
     expect show.assign([(ball, ann, coat), (ball, ann, hat), (duel, bo, coat)]).status() == 204
 
     refused = show.assign([(duel, bo, hat)])
-    expect refused.status() == 409 and refused.text_at("code") == "handover_too_quick"
+    expect conflict_code(refused) == "handover_too_quick"
     expect refused.contains("needs 55 s, and would have 30 s")
   })
 }
@@ -69,11 +69,11 @@ test "nobody shares a garment, or is in two scenes, at once" {
   with_server(() => {
     Stage { show, ball, duel, ann, bo, coat, hat } = set_stage()
     expect show.assign([(ball, ann, coat), (duel, bo, coat)]).status() == 204
-    expect show.assign([(ball, bo, coat)]).text_at("code") == "garment_on_two_actors"
-    expect show.patch("scenes/{duel}", `{"starts":299}`).text_at("code") == "garment_on_two_actors"
+    expect conflict_code(show.assign([(ball, bo, coat)])) == "garment_on_two_actors"
+    expect conflict_code(show.patch("scenes/{duel}", `{"starts":299}`)) == "garment_on_two_actors"
 
     aside = show.add_scene("Aside", 100, 200)
-    expect show.assign([(aside, ann, hat)]).text_at("code") == "actor_in_two_scenes"
+    expect conflict_code(show.assign([(aside, ann, hat)])) == "actor_in_two_scenes"
     expect show.assign([(aside, bo, hat)]).status() == 204
   })
 }
@@ -102,7 +102,7 @@ test "lending a garment is refused if it leaves the lender no time for the rest 
     expect show.assign([(first, ann, coat), (last, ann, coat), (last, ann, gown)]).status() == 204
 
     // Both handovers have their time, but Ann would need 71 s of her 70.
-    expect show.assign([(aside, bo, coat)]).text_at("code") == "change_too_quick"
+    expect conflict_code(show.assign([(aside, bo, coat)])) == "change_too_quick"
     expect show.patch("garments/{gown}", `{"put_on_seconds":40}`).status() == 204
     expect show.assign([(aside, bo, coat)]).status() == 204
   })
@@ -125,7 +125,7 @@ test "no edit to a cue or a scene leaves an actor under a second on stage" {
         (duel, ann, coat),
       ]),
     ] {
-      expect refused.status() == 409 and refused.text_at("code") == "no_time_on_stage"
+      expect conflict_code(refused) == "no_time_on_stage"
       expect refused.text_at("error") == "actor 2 would have no time on stage in scene 1"
     }
 

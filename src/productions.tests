@@ -1,5 +1,5 @@
 import server/scenarios
-import ./harness { admin, hire, with_server }
+import ./harness { admin, hire, under, with_server }
 
 with scenarios
 
@@ -23,7 +23,7 @@ test "designers add and rename productions, which the whole department sees" {
 
 test "a retry doesn't add a production twice, even if a reply is lost" {
   with_server(() => {
-    dee = hire("Dee", "designer").with_header("idempotency-key", "k")
+    dee = under("k", hire("Dee", "designer"))
     _ = simulate(only: [:lost_reply], () => dee.post("/productions", `{"name":"Hamlet"}`))
     expect dee.post("/productions", `{"name":"Hamlet"}`).status() == 201
     expect dee.get("/productions").int_at("items.size") == 1

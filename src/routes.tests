@@ -5,8 +5,8 @@ import server/test_db
 import ./accounts
 import ./database
 import ./harness {
-  Cast, admin, assign_fitters, fake_keys, hire, measure, measurements_of_ann, open_connections,
-  readme_example, run_server, send_behind, with_server,
+  Cast, admin, assign_fitters, conflict_code, fake_keys, hire, measure, measurements_of,
+  open_connections, readme_example, run_server, send_behind, under, with_server,
 }
 
 with scenarios
@@ -233,7 +233,8 @@ test "a handler that returns a 4xx or a 5xx is rolled back, as if it had failed"
 
     corrected = dee.post("/careless/201", "")
     if has_key and status is 404 | 409 | 412 {
-      expect is_already_refused(corrected) and test_db.rows("select name from actor").is_empty()
+      expect conflict_code(corrected) == "already_refused"
+        and test_db.rows("select name from actor").is_empty()
     } else {
       expect corrected.status() == 201 and test_db.rows("select name from actor").size == 1
     }
@@ -242,28 +243,22 @@ test "a handler that returns a 4xx or a 5xx is rolled back, as if it had failed"
 
 // ## Keys whose first write was refused
 
-fn under(key: Str, client: TestClient) -> TestClient { client.with_header("idempotency-key", key) }
-
-fn is_already_refused(reply: scenarios.Reply) -> Bool {
-  reply.status() == 409 and reply.text_at("code") == "already_refused"
-}
-
 test "a refused delete's retry leaves a measurement that was saved since" {
   with_server(() => {
-    Cast { sue, fay, gil, fay_id, gil_id, .. } = readme_example()
-    expect assign_fitters(sue, 1, [fay_id, gil_id]).status() == 204
+    Cast { sue, fay, gil, fay_id, gil_id, ann, .. } = readme_example()
+    expect assign_fitters(sue, ann, [fay_id, gil_id]).status() == 204
     delete = under("d1", fay).new_request("DELETE", "/actors/1/measurements/hip", "")
     expect delete.send().status() == 404
-    expect measure(under("d1", gil), "hip", 950).status() == 204
+    expect measure(under("d1", gil), ann, "hip", 950).status() == 204
 
     retried = delete.send()
-    expect measurements_of_ann(fay) == [("hip", 950), ("waist", 710)]
-    expect is_already_refused(retried)
+    expect measurements_of(fay, ann) == [("hip", 950), ("waist", 710)]
+    expect conflict_code(retried) == "already_refused"
 
     kill()
     start([])
-    expect is_already_refused(delete.send())
-    expect measurements_of_ann(fay) == [("hip", 950), ("waist", 710)]
+    expect conflict_code(delete.send()) == "already_refused"
+    expect measurements_of(fay, ann) == [("hip", 950), ("waist", 710)]
   })
 }
 
@@ -271,14 +266,13 @@ test "a refused move's retry leaves a scene where it was moved since" {
   with_server(() => {
     Cast { show, dee, .. } = readme_example()
     (path, body) = (show.path("scenes/2"), `{"starts":330}`)
-    refused = under("m1", dee).patch(path, body)
-    expect refused.status() == 409 and refused.text_at("code") == "change_too_quick"
+    expect conflict_code(under("m1", dee).patch(path, body)) == "change_too_quick"
     expect show.cue([(1, 1, 0, 60)]).status() == 204
     expect show.patch("scenes/2", `{"starts":340}`).status() == 204
 
     retried = under("m1", dee).patch(path, body)
     expect show.get("scenes").int_at("items.1.starts") == 340
-    expect is_already_refused(retried)
+    expect conflict_code(retried) == "already_refused"
     expect under("m2", dee).patch(path, body).status() == 204
     expect show.spares() == [10]
   })
@@ -286,16 +280,16 @@ test "a refused move's retry leaves a scene where it was moved since" {
 
 test "a write that's corrected needs a new key after a 404, but not after a 400" {
   with_server(() => {
-    fay = readme_example().fay
+    Cast { fay, ann, .. } = readme_example()
     (path, corrected) = ("/actors/1/notes", `{"garment_id":1,"text":"Raise the hem"}`)
     expect under("n1", fay).post(path, `{"garment_id":99,"text":"Raise the hem"}`).status() == 404
-    expect is_already_refused(under("n1", fay).post(path, corrected))
+    expect conflict_code(under("n1", fay).post(path, corrected)) == "already_refused"
     expect fay.get(path).int_at("items.size") == 0
     added = under("n2", fay).post(path, corrected)
     expect added.status() == 201 and added.int_at("id") == 1
 
-    expect measure(under("k1", fay), "neck", 0).status() == 400
-    expect measure(under("k1", fay), "neck", 330).status() == 204
+    expect measure(under("k1", fay), ann, "neck", 0).status() == 400
+    expect measure(under("k1", fay), ann, "neck", 330).status() == 204
   })
 }
 
@@ -326,7 +320,7 @@ test "after any refusal, no route saves anything under that key until a day has 
       if sample.path.ends_with("assignments") and first.who != :dee {
         expect sample.send(client).status() == 403
       } else {
-        expect is_already_refused(sample.send(client))
+        expect conflict_code(sample.send(client)) == "already_refused"
       }
     }
 
@@ -340,16 +334,16 @@ test "after any refusal, no route saves anything under that key until a day has 
 
 test "any other failure leaves the key unused" {
   with_server(() => {
-    Cast { sue, gil, gil_id, .. } = readme_example()
+    Cast { sue, gil, gil_id, ann, .. } = readme_example()
     client = under("k", gil)
-    expect measure(client, "hip", 950).status() == 403
-    expect assign_fitters(sue, 1, [gil_id]).status() == 204
+    expect measure(client, ann, "hip", 950).status() == 403
+    expect assign_fitters(sue, ann, [gil_id]).status() == 204
     expect client.put("/actors/1/measurements/hip?x=1", `{"millimeters":950}`).status() == 400
     expect client.post("/actors/1/notes", `{"text":"The database refuses \u0000"}`).status() == 400
     expect client.post("/actors/1/notes", " ".repeat(70_000)).status() == 413
     expect client.delete("/actors/1/notes").status() == 405
     expect client.get("/actors/99/fitters").status() == 404  // It isn't a write.
-    expect measure(client, "hip", 950).status() == 204
+    expect measure(client, ann, "hip", 950).status() == 204
   })
 }
 
@@ -374,8 +368,8 @@ test "whatever two fitters send, a key's first write is its only one for a day" 
   steps: List<Step>,
 ) {
   with_server(() => {
-    Cast { sue, fay, gil, fay_id, gil_id, .. } = readme_example()
-    expect assign_fitters(sue, 1, [fay_id, gil_id]).status() == 204
+    Cast { sue, fay, gil, fay_id, gil_id, ann, .. } = readme_example()
+    expect assign_fitters(sue, ann, [fay_id, gil_id]).status() == 204
     expect fay.delete("/actors/1/measurements/waist").status() == 204
     var hour = 0, used = Map<(Int, Int), KeyUse>(), expected = List<(Text, Int)>()
     for at, step in steps {
@@ -390,12 +384,11 @@ test "whatever two fitters send, a key's first write is its only one for a day" 
       reply = if is_delete {
         client.delete("/actors/1/measurements/hip")
       } else {
-        measure(client, "hip", at + 1)
+        measure(client, ann, "hip", at + 1)
       }
 
       if key is some(number) and used.get((fitter, number)) is some(use) {
-        expect reply.status() == 409
-        expect reply.text_at("code")
+        expect conflict_code(reply)
           == if use.was_saved { "already_done" } else { "already_refused" }
       } else {
         was_saved = not (is_delete and expected.is_empty())
@@ -404,7 +397,7 @@ test "whatever two fitters send, a key's first write is its only one for a day" 
         if key is some(number) { used[(fitter, number)] = KeyUse { was_saved, hour } }
       }
 
-      expect measurements_of_ann(fay) == expected
+      expect measurements_of(fay, ann) == expected
     }
   })
 }
@@ -413,7 +406,7 @@ test "a write that waits for its key isn't saved if the one that has the key is 
     with Keys, keys.KeyChecks = fake_keys() {
   (method, body) = each(("DELETE", ""), ("PUT", `{"millimeters":950}`))
   run_server(() => {
-    fay = readme_example().fay
+    Cast { fay, ann, .. } = readme_example()
     open_connections(fay)
     (first, second) = send_behind(
       ["lock table measurement in share mode"],
@@ -422,8 +415,8 @@ test "a write that waits for its key isn't saved if the one that has the key is 
     )
 
     expect first.was_held_up and first.reply.status() == 404
-    expect second.was_held_up and is_already_refused(second.reply)
-    expect measurements_of_ann(fay) == [("waist", 710)]
+    expect second.was_held_up and conflict_code(second.reply) == "already_refused"
+    expect measurements_of(fay, ann) == [("waist", 710)]
   })
 }
 
@@ -435,17 +428,17 @@ test "whatever fails, a move that's refused isn't kept, and its key is used once
     expect show.get("scenes").int_at("items.1.starts") == 350
     if first.end is :status(409) {
       expect show.cue([(1, 1, 0, 60)]).status() == 204
-      expect is_already_refused(move.send())
+      expect conflict_code(move.send()) == "already_refused"
     }
   })
 }
 
 test "a fitter who has since been taken off isn't told that a refused write was done" {
   with_server(() => {
-    Cast { sue, fay, gil_id, .. } = readme_example()
+    Cast { sue, fay, gil_id, ann, .. } = readme_example()
     delete = under("k", fay).new_request("DELETE", "/actors/1/measurements/hip", "")
     expect delete.send().status() == 404
-    expect assign_fitters(sue, 1, [gil_id]).status() == 204
-    expect is_already_refused(delete.send())
+    expect assign_fitters(sue, ann, [gil_id]).status() == 204
+    expect conflict_code(delete.send()) == "already_refused"
   })
 }

@@ -1,9 +1,9 @@
 // One story through the whole register, which goes on from the end of the example in README.md.
 import json
-import server/scenarios { Reply, TestClient }
+import server/scenarios { TestClient }
 import ./harness {
-  Cast, admin, assign_fitters, hire, hire_with_id, measure, measurements_of_ann, readme_example,
-  with_server, with_token,
+  Cast, admin, assign_fitters, conflict_code, hire, hire_with_id, measure, measurements_of,
+  readme_example, under, with_server, with_token,
 }
 
 with scenarios
@@ -19,48 +19,41 @@ test "a day's work goes on from the example in README.md" {
     fay = revoke_and_replace_fays_token(cast)
     hand_the_gown_to_bo(cast)
     try_to_be_in_two_places(cast)
-    reach_the_limits(cast.dee, fay)
+    reach_the_limits(cast, fay)
   })
 }
 
-fn refusal(reply: Reply) -> Text {
-  expect reply.status() == 409
-  reply.text_at("code")
-}
-
 fn add_an_actor_under_a_key(cast: Cast) {
-  dee = cast.dee.with_header("idempotency-key", "a1")
+  dee = under("a1", cast.dee)
   expect dee.post("/nowhere", "").status() == 404
   for _ in 0..2 {
     added = dee.post("/actors", `{"name":"Bo"}`)
     expect added.status() == 201 and added.body == `{"id":2}`
   }
 
-  expect refusal(dee.post("/actors", `{"name":"Cy"}`)) == "key_reused"
+  expect conflict_code(dee.post("/actors", `{"name":"Cy"}`)) == "key_reused"
   expect dee.get("/actors").json_at("items") == `[{"id":1,"name":"Ann"},{"id":2,"name":"Bo"}]`
 }
 
 fn hire_a_fitter_under_a_key() {
-  hire_flo = admin()
-    .with_header("idempotency-key", "h1")
-    .new_request("POST", "/accounts", `{"name":"Flo","role":"fitter"}`)
+  hire_flo = under("h1", admin()).new_request("POST", "/accounts", `{"name":"Flo","role":"fitter"}`)
   added = hire_flo.send()
   token = added.text_at("token")
   expect added.status() == 201 and added.int_at("id") == 7
   expect with_token("Flo", token).get("/actors").status() == 200
 
   repeated = hire_flo.send()
-  expect refusal(repeated) == "already_done" and not repeated.contains(token)
+  expect conflict_code(repeated) == "already_done" and not repeated.contains(token)
   expect admin().get("/accounts").int_at("items.size") == 7
 }
 
 fn retry_a_list_of_fitters(cast: Cast, sam: TestClient, hal_id: Int) {
-  Cast { sue, fay_id, gil_id, .. } = cast
+  Cast { sue, fay_id, gil_id, ann, .. } = cast
   tag = sue.get("/actors/1/fitters").header("etag")
-  retrying = sue.with_header("if-match", tag).with_header("idempotency-key", "f1")
-  expect assign_fitters(retrying, 1, [fay_id, gil_id]).status() == 204
-  expect assign_fitters(sam, 1, [fay_id, hal_id]).status() == 204
-  expect assign_fitters(retrying, 1, [fay_id, gil_id]).status() == 204
+  retrying = under("f1", sue.with_header("if-match", tag))
+  expect assign_fitters(retrying, ann, [fay_id, gil_id]).status() == 204
+  expect assign_fitters(sam, ann, [fay_id, hal_id]).status() == 204
+  expect assign_fitters(retrying, ann, [fay_id, gil_id]).status() == 204
   expect sue.get("/actors/1/fitters").json_at("fitters")
     == `[{"id":3,"name":"Fay"},{"id":5,"name":"Hal"}]`
 }
@@ -75,13 +68,13 @@ fn revoke_and_replace_fays_token(cast: Cast) -> TestClient {
   }
 
   fay = with_token("Fay", admin().post("/accounts/3/token", "").text_at("token"))
-  expect measurements_of_ann(fay) == [("waist", 710)]
+  expect measurements_of(fay, cast.ann) == [("waist", 710)]
   fay
 }
 
 fn hand_the_gown_to_bo(cast: Cast) {
   show = cast.show
-  expect refusal(show.patch("assignments", recasting(99))) == "handover_too_quick"
+  expect conflict_code(show.patch("assignments", recasting(99))) == "handover_too_quick"
   expect show.assignments() == [(1, 1, 1), (2, 1, 2)] and show.cue_times() == [(1, 1, 0, 270)]
 
   expect show.patch("assignments", recasting(100)).status() == 204
@@ -105,20 +98,21 @@ fn recasting(late: Int) -> Text {
 fn try_to_be_in_two_places(cast: Cast) {
   show = cast.show
   longer_ball = show.patch("scenes/1", `{"ends":451}`)
-  expect refusal(longer_ball) == "garment_on_two_actors"
+  expect conflict_code(longer_ball) == "garment_on_two_actors"
   expect longer_ball.text_at("error")
     == "garment 1 would be on actor 1 in scene 1 and actor 2 in scene 2 at once"
 
   expect show.add_scene("Aside", 100, 200) == 3
   aside = show.assign([(3, 1, 2)])
-  expect refusal(aside) == "actor_in_two_scenes"
+  expect conflict_code(aside) == "actor_in_two_scenes"
   expect aside.text_at("error") == "actor 1 would be in scenes 1 and 3 at once"
 }
 
 // The limits on text count characters, and "é" takes two bytes.
-fn reach_the_limits(dee: TestClient, fay: TestClient) {
+fn reach_the_limits(cast: Cast, fay: TestClient) {
+  (dee, ann) = (cast.dee, cast.ann)
   for (excess, status) in [(0, 204), (1, 400)] {
-    expect measure(fay, "train", 10_000 + excess).status() == status
+    expect measure(fay, ann, "train", 10_000 + excess).status() == status
   }
 
   for (excess, status) in [(0, 201), (1, 400)] {

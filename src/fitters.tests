@@ -7,6 +7,7 @@ import ./harness {
   Cast, assign_fitters, fake_keys, hire, hire_with_id, measure, new_cast, new_show,
   open_connections, readme_example, run_server, send_behind, with_server,
 }
+import ./samples { Sample, reads, write }
 
 with scenarios
 
@@ -185,11 +186,11 @@ fn private_rows() -> List<List<Text?>> {
 }
 
 // Each write to an actor's private rows, with its status when it's allowed.
-const private_writes: List<(Str, Str, Str, Int)> = [
-  ("PUT", "/actors/1/measurements/waist", `{"millimeters":1}`, 204),
-  ("DELETE", "/actors/1/measurements/waist", "", 204),
-  ("POST", "/actors/1/notes", `{"text":"Hem"}`, 201),
-  ("DELETE", "/actors/1/notes/1", "", 204),
+const private_writes: List<Sample> = [
+  write(:fay, "PUT", "/actors/1/measurements/waist", `{"millimeters":1}`),
+  write(:fay, "DELETE", "/actors/1/measurements/waist"),
+  write(:fay, "POST", "/actors/1/notes", `{"text":"Hem"}`, status: 201),
+  write(:fay, "DELETE", "/actors/1/notes/1"),
 ]
 
 fn take_fay_off(sue: scenarios.TestClient) -> Call {
@@ -198,35 +199,35 @@ fn take_fay_off(sue: scenarios.TestClient) -> Call {
 
 test "a write that was let in is refused if the supervisor's change is saved first"
     with Keys, keys.KeyChecks = fake_keys() {
-  (method, path, body, _) = each(private_writes)
+  sample = each(private_writes)
   run_server(() => {
-    Cast { sue, fay, .. } = fitting_under_way()
+    cast = fitting_under_way()
     before = private_rows()
-    (removal, write) = send_behind(
+    (removal, to_write) = send_behind(
       ["lock table actor_fitter in share mode"],
-      take_fay_off(sue),
-      fay.new_request(method, path, body),
+      take_fay_off(cast.sue),
+      sample.request(cast),
     )
 
     expect removal.reply.status() == 204
-    expect write.was_held_up and write.reply.status() == 403
+    expect to_write.was_held_up and to_write.reply.status() == 403
     expect private_rows() == before
   })
 }
 
 test "the supervisor isn't answered until a write that's under way has been saved"
     with Keys, keys.KeyChecks = fake_keys() {
-  (method, path, body, status) = each(private_writes)
+  sample = each(private_writes)
   run_server(() => {
-    Cast { sue, fay, .. } = fitting_under_way()
+    cast = fitting_under_way()
     before = private_rows()
-    (write, removal) = send_behind(
+    (to_write, removal) = send_behind(
       ["lock table measurement, fitting_note in share mode"],
-      fay.new_request(method, path, body),
-      take_fay_off(sue),
+      sample.request(cast),
+      take_fay_off(cast.sue),
     )
 
-    expect write.reply.status() == status and private_rows() != before
+    expect to_write.reply.status() == sample.status and private_rows() != before
     expect removal.was_held_up and removal.reply.status() == 204
   })
 }

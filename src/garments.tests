@@ -4,6 +4,7 @@ import server/scenarios
 import ./harness {
   Cast, fake_keys, hire, new_cast, new_show, open_connections, run_server, send_behind, with_server,
 }
+import ./samples { Sample, write }
 
 with scenarios
 
@@ -40,28 +41,28 @@ test "a garment is only edited by a designer, through its own production" {
 }
 
 // Each write that names a garment, with its status while the garment exists.
-const writes_about_a_garment: List<(Str, Str, Str, Int)> = [
-  ("POST", "/actors/1/notes", `{"garment_id":1,"text":"Hem"}`, 201),
-  ("PATCH", "/productions/1/garments/1", `{"name":"Cape"}`, 204),
-  (
+const writes_about_a_garment: List<Sample> = [
+  write(:fay, "POST", "/actors/1/notes", `{"garment_id":1,"text":"Hem"}`, status: 201),
+  write(:dee, "PATCH", "/productions/1/garments/1", `{"name":"Cape"}`),
+  write(
+    :dee,
     "PATCH",
     "/productions/1/assignments",
     `{"add":[{"scene_id":1,"actor_id":1,"garment_id":1}]}`,
-    204,
   ),
 ]
 
 test "a write that races with its garment's cut is either done first or gets 404"
     with Keys, keys.KeyChecks = fake_keys() {
-  (method, path, body, status) = each(writes_about_a_garment)
+  sample = each(writes_about_a_garment)
   (is_cut_sent_first, is_cut_held_up) = (each(false, true), each(false, true))
   run_server(() => {
-    Cast { show, dee, fay, .. } = new_cast()
+    cast = new_cast()
+    Cast { show, dee, .. } = cast
     _ = show.add_scene("Ball", 0, 300)
     coat = show.add_garment("Coat", 10, 20)
     open_connections(dee)
-    writer = if path.starts_with("/actors") { fay } else { dee }
-    write = writer.new_request(method, path, body)
+    request = sample.request(cast)
     cut = dee.new_request("DELETE", show.path("garments/{coat}"), "")
 
     // The first stops the cut once it has deleted the garment. The second lets it overtake a note.
@@ -72,14 +73,14 @@ test "a write that races with its garment's cut is either done first or gets 404
     }
 
     (first, second) = if is_cut_sent_first {
-      send_behind([lock], cut, write)
+      send_behind([lock], cut, request)
     } else {
-      send_behind([lock], write, cut)
+      send_behind([lock], request, cut)
     }
 
     (to_cut, to_write) = if is_cut_sent_first { (first, second) } else { (second, first) }
     expect to_cut.reply.status() == 204
-    expect to_write.reply.status() == if is_cut_sent_first { 404 } else { status }
+    expect to_write.reply.status() == if is_cut_sent_first { 404 } else { sample.status }
     expect show.get("garments").int_at("items.size") == 0 and show.assignments().is_empty()
   })
 }

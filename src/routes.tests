@@ -1,118 +1,18 @@
 import keys
 import server/db { Schema }
-import server/scenarios { TestClient, anonymous, kill, move_clock, start }
+import server/scenarios { anonymous, kill, move_clock, start }
 import server/test_db
 import ./accounts
 import ./database
+import ./samples {
+  Sample, Who, client_of, new_token, readme_example_with_note, reads, register, write, writes,
+}
 import ./harness {
   Cast, admin, assign_fitters, conflict_code, fake_keys, hire, measure, measurements_of,
   open_connections, readme_example, run_server, send_behind, under, with_server,
 }
 
 with scenarios
-
-// ## Every route
-
-type Who = admin | dee | sue | fay
-
-// A request that succeeds after `set_up`, and the names that its query may have.
-data Sample { who: Who, method: Str, path: Str, body: Str = "", takes: [Str] = [] }
-
-const paging: [Str] = ["after", "limit"]
-
-const reads: List<Sample> = [
-  Sample { who: :admin, method: "GET", path: "/accounts", takes: paging },
-  Sample { who: :fay, method: "GET", path: "/actors", takes: ["after", "limit", "fitter_id"] },
-  Sample { who: :fay, method: "GET", path: "/actors/1/fitters" },
-  Sample { who: :fay, method: "GET", path: "/actors/1/measurements", takes: paging },
-  Sample { who: :fay, method: "GET", path: "/actors/1/notes", takes: paging },
-  Sample { who: :fay, method: "GET", path: "/productions", takes: paging },
-  Sample { who: :fay, method: "GET", path: "/productions/1/scenes", takes: paging },
-  Sample { who: :fay, method: "GET", path: "/productions/1/garments", takes: paging },
-  Sample { who: :fay, method: "GET", path: "/productions/1/garments/1/notes", takes: paging },
-  Sample {
-    who: :fay,
-    method: "GET",
-    path: "/productions/1/assignments",
-    takes: ["after", "limit", "scene_id", "actor_id", "garment_id"],
-  },
-  Sample {
-    who: :fay,
-    method: "GET",
-    path: "/productions/1/cues",
-    takes: ["after", "limit", "scene_id", "actor_id"],
-  },
-  Sample {
-    who: :fay,
-    method: "GET",
-    path: "/productions/1/quick-changes",
-    takes: ["after", "max_spare_seconds"],
-  },
-]
-
-fn write(who: Who, method: Str, path: Str, body: Str = "") -> Sample {
-  Sample { who, method, path, body }
-}
-
-// All but the one for a new token.
-const writes: List<Sample> = [
-  write(:admin, "POST", "/accounts", `{"name":"Flo","role":"fitter"}`),
-  write(:admin, "DELETE", "/accounts/4/token"),
-  write(:sue, "POST", "/actors", `{"name":"Bo"}`),
-  write(:sue, "PATCH", "/actors/1", `{"name":"Anne"}`),
-  write(:sue, "PUT", "/actors/1/fitters", `{"fitter_ids":[3,4]}`),
-  write(:fay, "PUT", "/actors/1/measurements/hip", `{"millimeters":950}`),
-  write(:fay, "DELETE", "/actors/1/measurements/waist"),
-  write(:fay, "POST", "/actors/1/notes", `{"text":"Cuffs"}`),
-  write(:fay, "DELETE", "/actors/1/notes/1"),
-  write(:dee, "POST", "/productions", `{"name":"Lear"}`),
-  write(:dee, "PATCH", "/productions/1", `{"name":"Macbeth"}`),
-  write(:dee, "PATCH", "/productions/1/assignments", `{"set_cues":[{"scene_id":2,"actor_id":1}]}`),
-  write(:dee, "POST", "/productions/1/scenes", `{"name":"Feast","starts":700,"ends":800}`),
-  write(:dee, "PATCH", "/productions/1/scenes/1", `{"name":"Masque"}`),
-  write(:dee, "DELETE", "/productions/1/scenes/2"),
-  write(
-    :dee,
-    "POST",
-    "/productions/1/garments",
-    `{"name":"Hat","take_off_seconds":1,"put_on_seconds":1}`,
-  ),
-  write(:dee, "PATCH", "/productions/1/garments/1", `{"name":"Robe"}`),
-  write(:dee, "DELETE", "/productions/1/garments/2"),
-]
-
-const new_token: Sample = write(:admin, "POST", "/accounts/4/token")
-
-fn set_up() -> Cast {
-  cast = readme_example()
-  expect cast.fay.post("/actors/1/notes", `{"garment_id":1,"text":"Hem"}`).status() == 201
-  cast
-}
-
-fn client_of(cast: Cast, who: Who) -> TestClient {
-  match who {
-    :admin => admin()
-    :dee => cast.dee
-    :sue => cast.sue
-    :fay => cast.fay
-  }
-}
-
-fn Sample.send(self, client: TestClient, query: Str = "") -> scenarios.Reply {
-  client.call(@method, "{@path}{query}", @body)
-}
-
-// Every row of the register.
-fn register() -> List<List<Text?>> {
-  test_db.rows("""
-    select one::text from account one union all select one::text from actor one
-    union all select one::text from actor_fitter one union all select one::text from measurement one
-    union all select one::text from fitting_note one union all select one::text from note_counter one
-    union all select one::text from production one union all select one::text from scene one
-    union all select one::text from garment one union all select one::text from assignment one
-    union all select one::text from cue one order by 1
-    """)
-}
 
 // ## Names in a query
 
@@ -146,7 +46,7 @@ const names: [Str] = [
 test "each route takes just its own names, and saves nothing if it's sent another"
     with Keys, keys.KeyChecks = fake_keys() {
   run_server(() => {
-    cast = set_up()
+    cast = readme_example_with_note()
     before = register()
     for sample in reads + writes + [new_token] {
       client = client_of(cast, sample.who)
@@ -181,14 +81,14 @@ test "an unknown name is found wherever it is in the query, and however it's wri
 test "someone who may not use a route is told that, whatever names they send" {
   who = each(Who.all)
   with_server(() => {
-    cast = set_up()
+    cast = readme_example_with_note()
     client = client_of(cast, who)
     for sample in reads + writes + [new_token] {
       expect sample.send(anonymous(), "?x=1").status() == 401
       with_name = sample.send(client, "?x=1").status()
       without = sample.send(client).status()
       expect with_name == if without == 403 { 403 } else { 400 }
-      if who == sample.who { expect without < 300 }
+      if who == sample.who { expect without == sample.status }
     }
   })
 }
@@ -293,26 +193,26 @@ test "a write that's corrected needs a new key after a 404, but not after a 400"
   })
 }
 
-// Each is refused after `set_up`, with that status. The list of fitters is sent with a wrong tag.
-const refusals: List<(Sample, Int)> = [
-  (write(:admin, "DELETE", "/accounts/99/token"), 404),
-  (write(:sue, "PATCH", "/actors/99", `{"name":"Bo"}`), 404),
-  (write(:sue, "PUT", "/actors/1/fitters", `{"fitter_ids":[]}`), 412),
-  (write(:fay, "DELETE", "/actors/1/notes/99"), 404),
-  (write(:fay, "DELETE", "/actors/1/notes/first"), 404),
-  (write(:fay, "DELETE", "/actors/ann/notes/1"), 404),
-  (write(:dee, "DELETE", "/productions/99/scenes/1"), 404),
-  (write(:dee, "PATCH", "/productions/1/garments/1", `{"take_off_seconds":61}`), 409),
+// Each is refused after `readme_example_with_note`. The list of fitters is sent with a wrong tag.
+const refusals: List<Sample> = [
+  write(:admin, "DELETE", "/accounts/99/token", status: 404),
+  write(:sue, "PATCH", "/actors/99", `{"name":"Bo"}`, status: 404),
+  write(:sue, "PUT", "/actors/1/fitters", `{"fitter_ids":[]}`, status: 412),
+  write(:fay, "DELETE", "/actors/1/notes/99", status: 404),
+  write(:fay, "DELETE", "/actors/1/notes/first", status: 404),
+  write(:fay, "DELETE", "/actors/ann/notes/1", status: 404),
+  write(:dee, "DELETE", "/productions/99/scenes/1", status: 404),
+  write(:dee, "PATCH", "/productions/1/garments/1", `{"take_off_seconds":61}`, status: 409),
 ]
 
 test "after any refusal, no route saves anything under that key until a day has passed"
     with Keys, keys.KeyChecks = fake_keys() {
-  (first, status) = each(refusals)
+  first = each(refusals)
   run_server(() => {
-    client = under("k", client_of(set_up(), first.who))
+    client = under("k", client_of(readme_example_with_note(), first.who))
     before = register()
     refused = first.send(client.with_header("if-match", `"wrong"`))
-    expect refused.status() == status and not refused.contains("x-partly-done")
+    expect refused.status() == first.status and not refused.contains("x-partly-done")
 
     move_clock(24h - 1m)
     for sample in [first].list() + writes {
@@ -328,7 +228,7 @@ test "after any refusal, no route saves anything under that key until a day has 
 
     move_clock(2m)
     allowed = writes.first_where(sample => sample.who == first.who) else panic("each role writes")
-    expect allowed.send(client).status() < 300
+    expect allowed.send(client).status() == allowed.status
   })
 }
 

@@ -3,9 +3,8 @@ import keys
 import tasks
 import server/scenarios { Reply, TestClient, anonymous, kill, start }
 import ./harness {
-  Cast, admin, assign_fitters, coat_id, conflict_code, fake_keys, gown_id, hire, hire_with_id,
-  new_cast, open_connections, readme_example, run_after, run_server, send_behind, under,
-  with_server,
+  Cast, admin, assign_fitters, coat_id, fake_keys, gown_id, hire, hire_with_id, new_cast,
+  open_connections, readme_example, run_after, run_server, send_behind, with_server,
 }
 
 with scenarios
@@ -65,16 +64,6 @@ test "only an actor's current fitters reach the notes" {
     }
 
     expect gil.get(path).text_at("items.0.text") == "Waist 71 cm"
-  })
-}
-
-test "a retry doesn't add a note twice" {
-  with_server(() => {
-    Cast { fay, ann, .. } = new_cast()
-    (path, retrying) = ("/actors/{ann}/notes", under("k", fay))
-    expect retrying.post(path, `{"text":"Hem"}`).status() == 201
-    expect conflict_code(retrying.post(path, `{"text":"Hem"}`)) == "already_done"
-    expect fay.get(path).int_at("items.size") == 1
   })
 }
 

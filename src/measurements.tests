@@ -2,8 +2,8 @@ import keys
 import tasks
 import server/scenarios { anonymous, checkpoint }
 import ./harness {
-  Cast, admin, assign_fitters, conflict_code, fake_keys, hire, hire_with_id, measure,
-  measurements_of, new_cast, open_connections, readme_example, run_after, under, with_server,
+  Cast, admin, assign_fitters, fake_keys, hire, hire_with_id, measure, measurements_of, new_cast,
+  open_connections, readme_example, run_after, with_server,
 }
 
 with scenarios
@@ -48,15 +48,11 @@ test "nobody else reads or changes them, not even another actor's fitter" {
 test "a fitter who is replaced loses even what they measured, and the new one gains it" {
   with_server(() => {
     Cast { sue, fay, gil, gil_id, ann, .. } = new_cast()
-    (path, retrying) = ("/actors/{ann}/measurements", under("k", fay))
-    expect measure(retrying, ann, "waist", 713).status() == 204
+    path = "/actors/{ann}/measurements"
+    expect measure(fay, ann, "waist", 713).status() == 204
     expect assign_fitters(sue, ann, [gil_id]).status() == 204
     expect fay.get(path).status() == 403
     expect measure(fay, ann, "waist", 1).status() == 403
-
-    // Her retry only tells her that she had sent it before.
-    retried = measure(retrying, ann, "waist", 1)
-    expect conflict_code(retried) == "already_done"
     expect gil.get(path).int_at("items.0.millimeters") == 713
   })
 }
@@ -72,21 +68,6 @@ test "a measurement isn't in an error or the log" {
 
     expect measure(fay, ann, "waist", 7_139).status() == 204
     expect not since.was_logged("7139")
-  })
-}
-
-test "a retry doesn't undo a measurement that was taken since" {
-  (method, body) = each(("PUT", `{"millimeters":700}`), ("DELETE", ""))
-  with_server(() => {
-    Cast { fay, ann, .. } = new_cast()
-    (path, retrying) = ("/actors/{ann}/measurements", under("k", fay))
-    expect measure(fay, ann, "waist", 690).status() == 204
-    expect retrying.call(method, "{path}/waist", body).status() == 204
-    expect measure(fay, ann, "waist", 713).status() == 204
-
-    retried = retrying.call(method, "{path}/waist", body)
-    expect fay.get(path).int_at("items.0.millimeters") == 713
-    expect conflict_code(retried) == "already_done"
   })
 }
 

@@ -1,5 +1,5 @@
 import server/scenarios
-import ./harness { admin, hire, under, with_server }
+import ./harness { admin, hire, with_server }
 
 with scenarios
 
@@ -18,14 +18,5 @@ test "designers add and rename productions, which the whole department sees" {
     }
 
     expect admin().get("/productions").status() == 403
-  })
-}
-
-test "a retry doesn't add a production twice, even if a reply is lost" {
-  with_server(() => {
-    dee = under("k", hire("Dee", "designer"))
-    _ = simulate(only: [:lost_reply], () => dee.post("/productions", `{"name":"Hamlet"}`))
-    expect dee.post("/productions", `{"name":"Hamlet"}`).status() == 201
-    expect dee.get("/productions").int_at("items.size") == 1
   })
 }

@@ -1,7 +1,7 @@
 import keys
 import server/scenarios
 import server/test_db
-import ./harness { fake_keys, hire, new_show, run_server, with_server }
+import ./harness { cue, fake_keys, hire, new_show, run_server, with_server }
 
 with scenarios
 
@@ -80,7 +80,7 @@ test "the database's own check goes by cues as they're set and cleared"
     (ball, duel) = (show.add_scene("Ball", 0, 300), show.add_scene("Duel", 300, 600))
     (ann, bo, pin) = (show.add_actor("Ann"), show.add_actor("Bo"), show.add_garment("Pin", 0, 0))
     expect show.assign([(ball, ann, pin), (duel, bo, pin)]).status() == 204
-    expect show.cue([(ball, ann, 0, 10), (duel, bo, 5, 0)]).status() == 204
+    expect show.cue([cue(ball, ann, early: 10), cue(duel, bo, late: 5)]).status() == 204
     expect show.patch("scenes/{ball}", `{"ends":315}`).status() == 204
     expect show.patch("scenes/{ball}", `{"ends":305}`).status() == 204
     expect show.cue([], clear: [(ball, ann)]).status() == 204

@@ -2,8 +2,8 @@ import json
 import keys
 import server/scenarios { anonymous }
 import ./harness {
-  Cast, Show, admin, ball_id, coat_id, conflict_code, duel_id, fake_keys, hire, new_show,
-  readme_plan, run_after, with_server,
+  Cast, Show, admin, ball_id, coat_id, conflict_code, cue, duel_id, fake_keys, hire, new_show,
+  on_stage, readme_plan, run_after, with_server,
 }
 
 with scenarios
@@ -12,16 +12,16 @@ test "a cue is listed with its times, follows its scene, and is replaced whole" 
   with_server(() => {
     show = new_show()
     (ball, ann) = (show.add_scene("Ball", 100, 300), show.add_actor("Ann"))
-    expect show.cue([(ball, ann, 10, 20)]).status() == 204
+    expect show.cue([cue(ball, ann, late: 10, early: 20)]).status() == 204
     expect show.get("cues").body
       == `{"items":[{"scene_id":1,"actor_id":1,"enters_late_seconds":10,"exits_early_seconds":20,"enters":110,"exits":280}]}`
 
     expect show.patch("scenes/{ball}", `{"starts":1000,"ends":1500}`).status() == 204
-    expect show.cue_times() == [(ball, ann, 1_010, 1_480)]
+    expect show.cue_times() == [on_stage(ball, ann, 1_010, 1_480)]
 
     only_early = `{"set_cues":[{"scene_id":1,"actor_id":1,"exits_early_seconds":5}]}`
     expect show.patch("assignments", only_early).status() == 204
-    expect show.cue_times() == [(ball, ann, 1_000, 1_495)]
+    expect show.cue_times() == [on_stage(ball, ann, 1_000, 1_495)]
   })
 }
 
@@ -29,10 +29,11 @@ test "cues are cleared before any are set, and clearing one twice is harmless" {
   with_server(() => {
     show = new_show()
     (ball, ann, bo) = (show.add_scene("Ball", 0, 300), show.add_actor("Ann"), show.add_actor("Bo"))
-    expect show.cue([(ball, ann, 1, 1), (ball, bo, 2, 2)]).status() == 204
+    expect show.cue([cue(ball, ann, late: 1, early: 1), cue(ball, bo, late: 2, early: 2)]).status()
+      == 204
     for _ in 0..2 {
-      reply = show.cue([(ball, ann, 0, 0)], clear: [(ball, ann), (ball, bo), (ball, bo)])
-      expect reply.status() == 204 and show.cue_times() == [(ball, ann, 0, 300)]
+      reply = show.cue([cue(ball, ann)], clear: [(ball, ann), (ball, bo), (ball, bo)])
+      expect reply.status() == 204 and show.cue_times() == [on_stage(ball, ann, 0, 300)]
     }
   })
 }
@@ -42,10 +43,10 @@ test "cues are paged by scene id and then actor id, and can be filtered" {
     (show, other) = (new_show(), new_show())
     (duel, ball) = (show.add_scene("Duel", 400, 600), show.add_scene("Ball", 0, 300))
     (ann, bo) = (show.add_actor("Ann"), show.add_actor("Bo"))
-    expect other.cue([(other.add_scene("Ghost", 0, 9), ann, 0, 0)]).status() == 204
-    expect show.cue([(ball, ann, 0, 0), (duel, bo, 0, 0), (duel, ann, 9, 0)]).status() == 204
+    expect other.cue([cue(other.add_scene("Ghost", 0, 9), ann)]).status() == 204
+    expect show.cue([cue(ball, ann), cue(duel, bo), cue(duel, ann, late: 9)]).status() == 204
 
-    all = [(duel, ann, 409, 600), (duel, bo, 400, 600), (ball, ann, 0, 300)]
+    all = [on_stage(duel, ann, 409, 600), on_stage(duel, bo, 400, 600), on_stage(ball, ann, 0, 300)]
     expect show.cue_times("?limit=2") == all[..2]
     next = show.get("cues?limit=2").text_at("next")
     expect show.cue_times("?after={next}") == all[2..]
@@ -61,12 +62,13 @@ test "a cue goes with its scene, but outlasts its assignments and garments" {
     (ball, duel) = (show.add_scene("Ball", 0, 300), show.add_scene("Duel", 600, 900))
     (coat, ann) = (show.add_garment("Coat", 10, 20), show.add_actor("Ann"))
     expect show.assign([(ball, ann, coat), (duel, ann, coat)]).status() == 204
-    expect show.cue([(ball, ann, 1, 2), (duel, ann, 3, 4)]).status() == 204
+    expect show.cue([cue(ball, ann, late: 1, early: 2), cue(duel, ann, late: 3, early: 4)]).status()
+      == 204
     expect show.assign([], remove: [(ball, ann, coat)]).status() == 204
     expect show.delete("garments/{coat}").status() == 204
-    expect show.cue_times() == [(ball, ann, 1, 298), (duel, ann, 603, 896)]
+    expect show.cue_times() == [on_stage(ball, ann, 1, 298), on_stage(duel, ann, 603, 896)]
     expect show.delete("scenes/{ball}").status() == 204
-    expect show.cue_times() == [(duel, ann, 603, 896)]
+    expect show.cue_times() == [on_stage(duel, ann, 603, 896)]
   })
 }
 
@@ -82,11 +84,11 @@ test "a bad number, a repeat or an unknown id refuses the whole request" {
       }
     }
 
-    good = (ball, ann, 1, 1)
+    good = cue(ball, ann, late: 1, early: 1)
     add = [(ball, ann, coat)]
     expect show.cue([good, good], add: add).status() == 400
     for (scene, actor) in [(ghost, ann), (99, ann), (ball, 99)] {
-      expect show.cue([good, (scene, actor, 0, 0)], add: add).status() == 404
+      expect show.cue([good, cue(scene, actor)], add: add).status() == 404
       expect show.cue([good], clear: [(scene, actor)], add: add).status() == 404
     }
 
@@ -139,7 +141,7 @@ test "a production that was stored before there were cues is timed as it was, an
     show = Show { id: 1, caller: hire("Dee", "designer") }
     expect changes(show) == [(2, 300, 330, 30, 30)] and show.cue_times().is_empty()
     expect conflict_code(show.patch("scenes/2", `{"starts":329}`)) == "handover_too_quick"
-    expect show.cue([(1, 1, 0, 100)]).status() == 204
+    expect show.cue([cue(1, 1, early: 100)]).status() == 204
     expect show.patch("scenes/2", `{"starts":230}`).status() == 204
     expect changes(show) == [(2, 200, 230, 30, 30)]
   })
@@ -152,7 +154,7 @@ test "the cases that cues were asked for with, which go on from the example in R
 
     // Leaving early and coming on late make time for a change.
     expect conflict_code(show.patch("scenes/{duel}", `{"starts":300}`)) == "change_too_quick"
-    expect show.cue([(ball, ann, 0, 70), (duel, ann, 15, 0)]).status() == 204
+    expect show.cue([cue(ball, ann, early: 70), cue(duel, ann, late: 15)]).status() == 204
     expect show.patch("scenes/{duel}", `{"starts":300}`).status() == 204
     expect changes(show) == [(ann, 230, 315, 85, 80)] and show.spares() == [5]
     expect show.get("quick-changes").text_at("items.0.kind") == "costume_change"
@@ -160,23 +162,23 @@ test "the cases that cues were asked for with, which go on from the example in R
 
     // Only the result of a request is checked.
     expect conflict_code(show.cue([], clear: [(duel, ann)])) == "change_too_quick"
-    expect show.cue_times() == [(ball, ann, 0, 230), (duel, ann, 315, 600)]
-    expect show.cue([(ball, ann, 0, 80)], clear: [(duel, ann)]).status() == 204
+    expect show.cue_times() == [on_stage(ball, ann, 0, 230), on_stage(duel, ann, 315, 600)]
+    expect show.cue([cue(ball, ann, early: 80)], clear: [(duel, ann)]).status() == 204
     expect changes(show) == [(ann, 220, 300, 80, 80)]
 
     // A cue follows its scene, so long as it leaves time on stage.
     expect conflict_code(show.patch("scenes/{ball}", `{"ends":80}`)) == "no_time_on_stage"
-    expect conflict_code(show.cue([(duel, ann, 200, 100)])) == "no_time_on_stage"
+    expect conflict_code(show.cue([cue(duel, ann, late: 200, early: 100)])) == "no_time_on_stage"
     expect show.patch("scenes/{ball}", `{"ends":290}`).status() == 204
-    expect show.cue_times() == [(ball, ann, 0, 210)] and show.spares() == [10]
+    expect show.cue_times() == [on_stage(ball, ann, 0, 210)] and show.spares() == [10]
 
     // A garment passes between actors within a scene.
-    (ann_leaves, lent) = ([(duel, ann, 0, 260)][..], [(duel, bo, coat)])
-    expect conflict_code(show.cue(ann_leaves + [(duel, bo, 39, 0)], add: lent))
+    (ann_leaves, lent) = ([cue(duel, ann, early: 260)][..], [(duel, bo, coat)])
+    expect conflict_code(show.cue(ann_leaves + [cue(duel, bo, late: 39)], add: lent))
       == "garment_on_two_actors"
-    expect conflict_code(show.cue(ann_leaves + [(duel, bo, 69, 0)], add: lent))
+    expect conflict_code(show.cue(ann_leaves + [cue(duel, bo, late: 69)], add: lent))
       == "handover_too_quick"
-    expect show.cue(ann_leaves + [(duel, bo, 70, 0)], add: lent).status() == 204
+    expect show.cue(ann_leaves + [cue(duel, bo, late: 70)], add: lent).status() == 204
     expect changes(show) == [(ann, 210, 300, 90, 80), (bo, 340, 370, 30, 30)]
     fields = ["kind", "put_on.0.name", "from.actor.name", "from.scene.name", "to.scene.name"]
     expect fields.map(field => show.get("quick-changes").text_at("items.1.{field}"))
@@ -187,12 +189,13 @@ test "the cases that cues were asked for with, which go on from the example in R
     expect show.assign([(ghost, bo, cloak)]).status() == 204
     so_far = changes(show)
     expect so_far == [(ann, 210, 300, 90, 80), (bo, 340, 370, 30, 30), (bo, 345, 370, 25, 25)]
-    expect conflict_code(show.cue([(ghost, ann, 0, 0)])) == "actor_in_two_scenes"
+    expect conflict_code(show.cue([cue(ghost, ann)])) == "actor_in_two_scenes"
 
     // A cue puts an actor on stage with no garment.
     (cy, hat) = (show.add_actor("Cy"), show.add_garment("Hat", 10, 20))
     hats = [(ball, cy, hat), (duel, cy, hat)]
-    expect show.cue([(duel, cy, 65, 0)], add: hats).status() == 204 and changes(show) == so_far
+    expect show.cue([cue(duel, cy, late: 65)], add: hats).status() == 204
+      and changes(show) == so_far
     bare = json.object().put("scene_id", ghost).put("actor_id", cy).finish()
     expect show.patch("assignments", "\{\"set_cues\":[{bare}]}").status() == 204
     expect changes(show).filter(change => change.0 == cy)
@@ -204,14 +207,19 @@ test "the cases that cues were asked for with, which go on from the example in R
     expect show.delete("scenes/{ghost}").status() == 204
     expect show.assign([], remove: hats).status() == 204
     fays = show.called_by(fay)
-    four = [(ball, ann, 0, 210), (duel, ann, 300, 340), (duel, bo, 370, 600), (duel, cy, 365, 600)]
+    four = [
+      on_stage(ball, ann, 0, 210),
+      on_stage(duel, ann, 300, 340),
+      on_stage(duel, bo, 370, 600),
+      on_stage(duel, cy, 365, 600),
+    ]
     expect fays.cue_times() == four and fays.cue_times("?actor_id={ann}") == four[..2]
 
     // None of these changes anything.
-    expect show.cue([(duel, cy, -1, 0)]).status() == 400
-    expect show.cue([(duel, cy, 1, 0), (duel, cy, 2, 0)]).status() == 400
-    expect show.cue([(duel, 99, 0, 0)]).status() == 404
-    expect show.called_by(sue).cue([(duel, cy, 1, 0)]).status() == 403
+    expect show.cue([cue(duel, cy, late: -1)]).status() == 400
+    expect show.cue([cue(duel, cy, late: 1), cue(duel, cy, late: 2)]).status() == 400
+    expect show.cue([cue(duel, 99)]).status() == 404
+    expect show.called_by(sue).cue([cue(duel, cy, late: 1)]).status() == 403
     expect show.cue([], clear: [(ball, bo)]).status() == 204
     expect fays.cue_times() == four
   })

@@ -117,39 +117,36 @@ pub fn Show.assignments(self, query: Str = "") -> List<Worn> {
   listed.map(one => (one.scene_id, one.actor_id, one.garment_id))
 }
 
-// The ids of a scene and an actor, and how late they enter and how early they exit.
-pub type Cued = (Int, Int, Int, Int)
-
 data CueKey is Json { scene_id: Int, actor_id: Int }
 
-data Cue is Json {
+// A cue as it's sent.
+pub data Cue is Json {
   scene_id: Int,
   actor_id: Int,
   enters_late_seconds: Int,
   exits_early_seconds: Int,
 }
 
-pub fn Show.cue(self, set: [Cued], clear: [(Int, Int)] = [], add: [Worn] = []) -> Reply {
-  set_cues = set.map(((scene_id, actor_id, late, early)) => {
-    Cue { scene_id, actor_id, enters_late_seconds: late, exits_early_seconds: early }
-  })
+pub fn cue(scene_id: Int, actor_id: Int, late: Int = 0, early: Int = 0) -> Cue {
+  Cue { scene_id, actor_id, enters_late_seconds: late, exits_early_seconds: early }
+}
 
+// The times that a cue comes to, from the top of the show.
+pub data OnStage is Json { scene_id: Int, actor_id: Int, enters: Int, exits: Int }
+
+pub fn on_stage(scene_id: Int, actor_id: Int, enters: Int, exits: Int) -> OnStage {
+  OnStage { scene_id, actor_id, enters, exits }
+}
+
+pub fn Show.cue(self, set_cues: [Cue], clear: [(Int, Int)] = [], add: [Worn] = []) -> Reply {
   clear_cues = clear.map(((scene_id, actor_id)) => CueKey { scene_id, actor_id })
   body = json.object().put("set_cues", set_cues).put("clear_cues", clear_cues)
   @patch("assignments", body.put("add", as_assignments(add)).finish())
 }
 
-// Returns the ids of each cue's scene and actor, and when they enter and exit.
-pub fn Show.cue_times(self, query: Str = "") -> List<(Int, Int, Int, Int)> {
-  listed = json.parse(@get("cues{query}").body)
-  listed.at("items").items().map(cue => {
-    (
-      cue.at("scene_id").int(),
-      cue.at("actor_id").int(),
-      cue.at("enters").int(),
-      cue.at("exits").int(),
-    )
-  })
+pub fn Show.cue_times(self, query: Str = "") -> List<OnStage> {
+  json.try_decode<List<OnStage>>(@get("cues{query}").json_at("items"))
+    else panic("the reply lists cues")
 }
 
 // Returns the time to spare in each of the report's changes.
@@ -212,7 +209,7 @@ pub fn readme_plan() -> Cast {
 pub fn readme_example() -> Cast {
   cast = readme_plan()
   Cast { show, fay, ann, .. } = cast
-  expect show.cue([(ball_id, ann, 0, 30)]).status() == 204
+  expect show.cue([cue(ball_id, ann, early: 30)]).status() == 204
   expect show.patch("scenes/{duel_id}", `{"starts":350}`).status() == 204
   expect measure(fay, ann, "waist", 710).status() == 204
   cast

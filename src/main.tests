@@ -5,7 +5,7 @@ import server/request_search
 import server/scenarios { Reply, TestClient, anonymous }
 import server/test_db
 import server/two_worlds
-import ./harness { Cast, Show, admin, assign_fitters, measure, new_cast, with_server }
+import ./harness { Cast, Show, admin, assign_fitters, cue, measure, new_cast, with_server }
 
 with scenarios
 
@@ -14,7 +14,7 @@ fn stage_quick_changes(show: Show, ann: Int, bo: Int) {
   (ball, duel) = (show.add_scene("Ball", 0, 300), show.add_scene("Duel", 330, 600))
   (coat, hat) = (show.add_garment("Coat", 10, 20), show.add_garment("Hat", 2, 3))
   expect show.assign([(ball, ann, coat), (duel, ann, hat), (duel, bo, coat)]).status() == 204
-  expect show.cue([(ball, ann, 5, 0), (duel, bo, 0, 5)]).status() == 204
+  expect show.cue([cue(ball, ann, late: 5), cue(duel, bo, early: 5)]).status() == 204
 }
 
 test "no reply to anyone else depends on an actor's measurements or notes" {

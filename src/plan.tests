@@ -1,7 +1,9 @@
 import json
 import tasks
 import server/scenarios
-import ./harness { Show, conflict_code, hire, new_show, open_connections, with_server }
+import ./harness {
+  Cue, OnStage, Show, conflict_code, cue, hire, new_show, on_stage, open_connections, with_server,
+}
 import ./rehearsal
 
 with scenarios
@@ -112,15 +114,15 @@ test "no edit to a cue or a scene leaves an actor under a second on stage" {
   with_server(() => {
     Stage { show, ball, duel, ann, bo, coat, .. } = set_stage()
     worn = if each(true, false) { [(ball, bo, coat)][..] } else { [] }
-    expect show.cue([(ball, bo, 200, 99)], add: worn).status() == 204
+    expect show.cue([cue(ball, bo, late: 200, early: 99)], add: worn).status() == 204
 
     for refused in [
-      show.cue([(ball, bo, 200, 100)]),
-      show.cue([(ball, bo, 604_800, 604_800)]),
+      show.cue([cue(ball, bo, late: 200, early: 100)]),
+      show.cue([cue(ball, bo, late: 604_800, early: 604_800)]),
       show.patch("scenes/{ball}", `{"starts":1}`),
       show.patch("scenes/{ball}", `{"ends":50}`),
       // This would also leave Ann no time to change.
-      show.cue([(ball, bo, 300, 0)], add: [
+      show.cue([cue(ball, bo, late: 300)], add: [
         (ball, ann, show.add_garment("Gown", 99, 0)),
         (duel, ann, coat),
       ]),
@@ -129,7 +131,7 @@ test "no edit to a cue or a scene leaves an actor under a second on stage" {
       expect refused.text_at("error") == "actor 2 would have no time on stage in scene 1"
     }
 
-    expect show.cue_times() == [(ball, bo, 200, 201)] and show.assignments() == worn
+    expect show.cue_times() == [on_stage(ball, bo, 200, 201)] and show.assignments() == worn
   })
 }
 
@@ -196,7 +198,7 @@ test "of several edits that each take an actor's last spare second on stage, onl
   with_server(() => {
     Stage { show, ball, ann, .. } = set_stage()
     dan = with_second_designer(show)[1].caller
-    expect show.cue([(ball, ann, 200, 98)]).status() == 204
+    expect show.cue([cue(ball, ann, late: 200, early: 98)]).status() == 204
 
     later = `{"set_cues":[{"scene_id":1,"actor_id":1,"enters_late_seconds":299}]}`
     edits = [
@@ -207,7 +209,7 @@ test "of several edits that each take an actor's last spare second on stage, onl
 
     statuses = simulate(only: [], () => tasks.map_index(3, i => edits[i].send().status()))
     expect statuses.sorted() == [204, 409, 409]
-    expect show.cue_times().map(cue => cue.3 - cue.2) == [1]
+    expect show.cue_times().map(one => one.exits - one.enters) == [1]
   })
 }
 
@@ -216,10 +218,11 @@ test "when two designers move the two ends of a handover at once, only one does"
     Stage { show, ball, ann, bo, coat, .. } = set_stage()
     desks = with_second_designer(show)
     worn = [(ball, ann, coat), (ball, bo, coat)]
-    expect show.cue([(ball, ann, 0, 200), (ball, bo, 200, 0)], add: worn).status() == 204
+    expect show.cue([cue(ball, ann, early: 200), cue(ball, bo, late: 200)], add: worn).status()
+      == 204
 
     // Together, these would have the coat on both from 140 to 160.
-    edits = [(ball, ann, 0, 140), (ball, bo, 140, 0)]
+    edits = [cue(ball, ann, early: 140), cue(ball, bo, late: 140)]
     replies = simulate(only: [], () => tasks.map_index(2, i => desks[i].cue([edits[i]])))
     expect replies.map(reply => reply.status()).sorted() == [204, 409]
     expect replies.any(reply => reply.contains("garment_on_two_actors")) and show.spares() == [10]
@@ -268,22 +271,23 @@ data Model {
   lengths: [Int; 3] = [2; 3],
   times: [(OneOfThree, OneOfThree); 3] = [(1, 1); 3],
   worn: List<harness.Worn> = [],
-  cues: List<harness.Cued> = [],
+  cues: List<Cue> = [],
 }
 
 fn Model.clear_cue(edit self, scene_id: Int, actor_id: Int) {
-  @cues.retain(cue => (cue.0, cue.1) != (scene_id, actor_id))
+  @cues.retain(one => (one.scene_id, one.actor_id) != (scene_id, actor_id))
 }
 
-fn Model.set_cue(edit self, cue: harness.Cued) {
-  @clear_cue(cue.0, cue.1)
-  @cues.push(cue)
+fn Model.set_cue(edit self, new: Cue) {
+  @clear_cue(new.scene_id, new.actor_id)
+  @cues.push(new)
 }
 
-fn Model.cue_times(self) -> List<(Int, Int, Int, Int)> {
-  @cues.sorted().map(((scene_id, actor_id, late, early)) => {
-    (starts, length) = (@starts[scene_id - 1], @lengths[scene_id - 1])
-    (scene_id, actor_id, starts + late, starts + length - early)
+fn Model.cue_times(self) -> List<OnStage> {
+  @cues.sorted_by(one => (one.scene_id, one.actor_id)).map(one => {
+    (starts, length) = (@starts[one.scene_id - 1], @lengths[one.scene_id - 1])
+    (enters, exits) = (starts + one.enters_late_seconds, starts + length - one.exits_early_seconds)
+    on_stage(one.scene_id, one.actor_id, enters, exits)
   })
 }
 
@@ -297,9 +301,10 @@ fn Model.appearances(self) -> List<Appearance> {
         if @worn.has((scene + 1, actor_id, id)) { garments.push(Garment { id, take_off, put_on }) }
       }
 
-      cue = @cue_times().first_where(one => (one.0, one.1) == (scene + 1, actor_id))
-      if garments.is_empty() and cue is none { continue }
-      (_, _, enters, exits) = cue else (0, 0, Int(starts), starts + @lengths[scene])
+      cued = @cue_times().first_where(one => (one.scene_id, one.actor_id) == (scene + 1, actor_id))
+      if garments.is_empty() and cued is none { continue }
+      (enters, exits) =
+        cued.map(one => (one.enters, one.exits)) else (Int(starts), starts + @lengths[scene])
       found.push(Appearance { actor_id, scene_id: scene + 1, enters, exits, garments })
     }
   }
@@ -339,8 +344,8 @@ fn take_action(show: Show, edit model: Model, action: Action) -> scenarios.Reply
       show.patch("scenes/{scene + 1}", body.finish())
     }
     :set_cue(scene, actor, late, early) => {
-      model.set_cue((scene + 1, actor + 1, late, early))
-      show.cue([(scene + 1, actor + 1, late, early)])
+      model.set_cue(cue(scene + 1, actor + 1, late, early))
+      show.cue([cue(scene + 1, actor + 1, late, early)])
     }
     :clear_cue(scene, actor) => {
       model.clear_cue(scene + 1, actor + 1)
@@ -349,9 +354,9 @@ fn take_action(show: Show, edit model: Model, action: Action) -> scenarios.Reply
     :pass_within(scene, giver, garment, gap) => {
       // The giver is on for the scene's first second, and the next actor enters `gap` after that.
       (id, from, to) = (scene + 1, giver + 1, (giver + 1) % 3 + 1)
-      cues: List<harness.Cued> = [(id, from, 0, model.lengths[scene] - 1), (id, to, 1 + gap, 0)]
+      cues = [cue(id, from, early: model.lengths[scene] - 1), cue(id, to, late: 1 + gap)]
       added: List<harness.Worn> = [(id, from, garment + 1), (id, to, garment + 1)]
-      for cue in cues { model.set_cue(cue) }
+      for one in cues { model.set_cue(one) }
       for one in added { model.worn.push_unique(one) }
       show.cue(cues, add: added)
     }
@@ -381,7 +386,7 @@ fn compare_with_model(actions: [Action]) -> List<Int> {
     var edited = copy model
     reply = take_action(show, edit edited, action)
     status = reply.status()
-    is_on_stage = edited.cue_times().all(((_, _, enters, exits)) => enters < exits)
+    is_on_stage = edited.cue_times().all(one => one.enters < one.exits)
     expect reply.contains("no_time_on_stage") == not is_on_stage
     has_time =
       is_on_stage and rehearsal.rehearsed_spares(edited.appearances()).all(change => change.2 >= 0)

@@ -1,5 +1,5 @@
 import server/scenarios
-import ./harness { Cast, assign_fitters, new_cast, with_server }
+import ./harness { Cast, assign_fitters, cue, new_cast, with_server }
 
 with scenarios
 
@@ -148,7 +148,7 @@ test "a scene in which an actor only has a cue is at one end of their changes" {
     bo = show.add_fitted_actor("Bo", sue, gil_id)
     (ball, ghost) = (show.add_scene("Ball", 0, 300), show.add_scene("Ghost", 300, 400))
     (duel, hat) = (show.add_scene("Duel", 400, 600), show.add_garment("Hat", 10, 20))
-    cued = [(ghost, ann, 15, 20), (ball, bo, 0, 0), (duel, bo, 0, 0)]
+    cued = [cue(ghost, ann, late: 15, early: 20), cue(ball, bo), cue(duel, bo)]
     expect show.cue(cued, add: [(ball, ann, hat), (duel, ann, hat)]).status() == 204
 
     report = show.get("quick-changes")

@@ -1,8 +1,8 @@
 import keys
 import server/scenarios { kill, move_clock, start }
 import ./harness {
-  Cast, admin, assign_fitters, conflict_code, fake_keys, hire, measure, measurements_of, new_cast,
-  open_connections, readme_example, run_server, send_behind, under, with_server,
+  Cast, admin, assign_fitters, conflict_code, cue, fake_keys, hire, measure, measurements_of,
+  new_cast, open_connections, readme_example, run_server, send_behind, under, with_server,
 }
 import ./samples { Sample, client_of, readme_example_with_note, register, write, writes }
 
@@ -80,7 +80,7 @@ test "a refused move's retry leaves a scene where it was moved since" {
     Cast { show, dee, .. } = readme_example()
     (path, body) = (show.path("scenes/2"), `{"starts":330}`)
     expect conflict_code(under("m1", dee).patch(path, body)) == "change_too_quick"
-    expect show.cue([(1, 1, 0, 60)]).status() == 204
+    expect show.cue([cue(1, 1, early: 60)]).status() == 204
     expect show.patch("scenes/2", `{"starts":340}`).status() == 204
 
     retried = under("m1", dee).patch(path, body)
@@ -240,7 +240,7 @@ test "whatever fails, a move that's refused isn't kept, and its key is used once
     first = simulate(() => move.send())
     expect show.get("scenes").int_at("items.1.starts") == 350
     if first.end is :status(409) {
-      expect show.cue([(1, 1, 0, 60)]).status() == 204
+      expect show.cue([cue(1, 1, early: 60)]).status() == 204
       expect conflict_code(move.send()) == "already_refused"
     }
   })

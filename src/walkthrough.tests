@@ -3,7 +3,7 @@ import json
 import server/scenarios { TestClient }
 import ./harness {
   Cast, admin, assign_fitters, conflict_code, hire, hire_with_id, measure, measurements_of,
-  readme_example, under, with_server, with_token,
+  on_stage, readme_example, under, with_server, with_token,
 }
 
 with scenarios
@@ -75,10 +75,12 @@ fn revoke_and_replace_fays_token(cast: Cast) -> TestClient {
 fn hand_the_gown_to_bo(cast: Cast) {
   show = cast.show
   expect conflict_code(show.patch("assignments", recasting(99))) == "handover_too_quick"
-  expect show.assignments() == [(1, 1, 1), (2, 1, 2)] and show.cue_times() == [(1, 1, 0, 270)]
+  expect show.assignments() == [(1, 1, 1), (2, 1, 2)]
+    and show.cue_times() == [on_stage(1, 1, 0, 270)]
 
   expect show.patch("assignments", recasting(100)).status() == 204
-  expect show.assignments() == [(1, 1, 1), (2, 2, 1)] and show.cue_times() == [(2, 2, 450, 600)]
+  expect show.assignments() == [(1, 1, 1), (2, 2, 1)]
+    and show.cue_times() == [on_stage(2, 2, 450, 600)]
   report = show.get("quick-changes")
   expect report.int_at("items.size") == 1 and report.text_at("items.0.kind") == "handover"
   expect report.int_at("items.0.needed_seconds") == 150 and show.spares() == [0]

@@ -1,7 +1,11 @@
+import error
 import keys
 import server/scenarios
 import server/test_db
-import ./harness { cue, fake_keys, hire, new_show, run_server, with_server }
+import ./harness {
+  Cast, ball_id, cue, duel_id, fake_keys, gown_id, hire, new_show, readme_plan, run_server,
+  with_server,
+}
 
 with scenarios
 
@@ -90,5 +94,46 @@ test "the database's own check goes by cues as they're set and cleared"
         ..,
       }
     }
+  })
+}
+
+test "a 404 names the first unknown assignment, or else the first unknown cue" {
+  with_server(() => {
+    show = readme_plan().show
+    unknown = [cue(1, 1), cue(8, 1), cue(1, 9)]
+    expect show.cue(unknown).text_at("error") == "scene 8 or actor 1 wasn't found"
+    expect show.cue(unknown, clear: [(2, 7)]).text_at("error") == "scene 2 or actor 7 wasn't found"
+    expect show.cue(unknown, add: [(1, 1, 1), (1, 1, 6), (5, 1, 1)]).text_at("error")
+      == "scene 1, actor 1 or garment 6 wasn't found"
+    expect show.assign([(5, 1, 1)], remove: [(1, 4, 1)]).text_at("error")
+      == "scene 1, actor 4 or garment 1 wasn't found"
+  })
+}
+
+// Returns each assignment's garment, and how late and early its copy of its cue is.
+fn copies_of_cues() -> List<Text?> {
+  rows = test_db.rows("""
+    select concat_ws(' ', garment_id, enters_late_seconds, exits_early_seconds)
+    from assignment order by garment_id
+    """)
+  rows.map(row => row[0])
+}
+
+test "an assignment has a copy of its cue, whichever is saved first"
+    with Keys, keys.KeyChecks = fake_keys() {
+  run_server(() => {
+    Cast { show, ann, .. } = readme_plan()
+    (hat, pin) = (show.add_garment("Hat", 0, 0), show.add_garment("Pin", 0, 0))
+    worn_gown = (ball_id, ann, gown_id)
+    added_hat = (ball_id, ann, hat)
+    expect show.cue([cue(ball_id, ann, 5, 7)], add: [worn_gown, added_hat, added_hat]).status()
+      == 204
+    expect copies_of_cues() == [some("1 5 7"), some("2 0 0"), some("3 5 7")]
+
+    expect show.assign([(ball_id, ann, pin), worn_gown], remove: [worn_gown]).status() == 204
+    expect copies_of_cues() == [some("1 5 7"), some("2 0 0"), some("3 5 7"), some("4 5 7")]
+
+    expect show.cue([cue(duel_id, ann, late: 9)], clear: [(ball_id, ann)]).status() == 204
+    expect copies_of_cues() == [some("1 0 0"), some("2 9 0"), some("3 0 0"), some("4 0 0")]
   })
 }

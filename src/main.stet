@@ -14,6 +14,7 @@ import ./access
 import ./accounts
 import ./actors
 import ./assignments
+import ./batch_edits
 import ./cues
 import ./database
 import ./fitters
@@ -93,6 +94,7 @@ fn add_routes_that_take_retries(edit router: http.Router<Text>) {
     scenes.add_routes(edit group)
     garments.add_routes(edit group)
     assignments.add_routes(edit group)
+    batch_edits.add_routes(edit group)
     quick_changes.add_routes(edit group)
   })
 

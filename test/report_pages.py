@@ -1,6 +1,6 @@
 #!/usr/bin/env python3
 """Follows a long report from page to page, and compares it with what the plan was built to have."""
-from server import assignment, running
+from server import Show, assignment, running
 
 ACTORS, SCENES = 100, 60
 
@@ -10,17 +10,10 @@ def ends_of(item):
 
 
 with running() as admin:
-    dee = admin.hire("designer")
-    show = f"/productions/{dee.add('/productions', name='Hamlet')}"
-    actors = [dee.add("/actors", name=f"Actor {i}") for i in range(ACTORS)]
-    scenes = [
-        dee.add(f"{show}/scenes", name="Scene", starts=600 * i, ends=600 * i + 300)
-        for i in range(SCENES)
-    ]
-    hats = [
-        dee.add(f"{show}/garments", name="Hat", take_off_seconds=i, put_on_seconds=1)
-        for i in range(ACTORS)
-    ]
+    show = Show(admin.hire("designer"))
+    actors = [show.add_actor() for _ in range(ACTORS)]
+    scenes = [show.add_scene(600 * i, 600 * i + 300) for i in range(SCENES)]
+    hats = [show.add_garment(take_off=i) for i in range(ACTORS)]
 
     # After each scene, every hat passes to the next actor. So up to 200 changes tie for each place in
     # the running order, and a page can end in the middle of a tie.
@@ -33,18 +26,10 @@ with running() as admin:
                 spare = 300 - h - 1
                 expected.append(((scene, wearer, scenes[s + 1], wearer), spare))
                 expected.append(((scene, wearer, scenes[s + 1], next_wearer), spare))
-    dee.expect(204, "PATCH", f"{show}/assignments", {"add": plan})
-
-    def read_pages(max_spare):
-        path = f"{show}/quick-changes?max_spare_seconds={max_spare}"
-        pages = [dee.expect(200, "GET", path)]
-        while "next" in pages[-1]:
-            assert len(pages) < 10, "the pages don't end"
-            pages.append(dee.expect(200, "GET", f"{path}&after={pages[-1]['next']}"))
-        return pages
+    show.expect(204, "PATCH", "assignments", {"add": plan})
 
     for max_spare, page_count in [(300, 3), (260, 2)]:
-        pages = read_pages(max_spare)
+        pages = show.read_pages(f"quick-changes?max_spare_seconds={max_spare}", most_pages=10)
         assert len(pages) == page_count, len(pages)
         items = [item for page in pages for item in page["items"]]
         listed = [(ends_of(item), item["spare_seconds"]) for item in items]
@@ -53,10 +38,9 @@ with running() as admin:
         assert times == sorted(times) == [item["from"]["exits"] for item in items]
 
     # Cutting the first scene moves every later change up, some of them onto a page that's been read.
-    first_page = dee.expect(200, "GET", f"{show}/quick-changes")
-    second = f"{show}/quick-changes?after={first_page['next']}"
-    dee.expect(204, "DELETE", f"{show}/scenes/{scenes[-1]}")
-    dee.expect(200, "GET", second)
-    dee.expect(204, "DELETE", f"{show}/scenes/{scenes[0]}")
-    status, answer = dee.call("GET", second)
-    assert status == 409 and answer["code"] == "report_changed", status
+    first_page = show.expect(200, "GET", "quick-changes")
+    second = f"quick-changes?after={first_page['next']}"
+    show.expect(204, "DELETE", f"scenes/{scenes[-1]}")
+    show.expect(200, "GET", second)
+    show.expect(204, "DELETE", f"scenes/{scenes[0]}")
+    assert show.expect(409, "GET", second)["code"] == "report_changed"

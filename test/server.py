@@ -42,6 +42,57 @@ class Client:
         return Client(self.port, account["token"])
 
 
+class Show:
+    """A new production. Paths are from its own, and a timed reply has to come within `most_seconds`.
+
+    Its actors, scenes and garments have its name too, so that one long name makes them all long.
+    """
+
+    def __init__(self, designer, name="Hamlet", most_seconds=60):
+        self.designer, self.name, self.most_seconds = designer, name, most_seconds
+        self.path = f"/productions/{designer.add('/productions', name=name)}"
+
+    def add_actor(self):
+        return self.designer.add("/actors", name=self.name)
+
+    def load_actors(self, count):
+        """Adds more actors than would be quick to send one at a time."""
+        added = run_sql(f"insert into actor (name) select '{self.name}' from generate_series(1, {count}) returning id")
+        return [int(actor) for actor in added]
+
+    def add_scene(self, starts, ends):
+        return self.designer.add(f"{self.path}/scenes", name=self.name, starts=starts, ends=ends)
+
+    def add_garment(self, take_off=1, put_on=1):
+        times = {"take_off_seconds": take_off, "put_on_seconds": put_on}
+        return self.designer.add(f"{self.path}/garments", name=self.name, **times)
+
+    def expect(self, status, method, path, body=None):
+        return self.designer.expect(status, method, f"{self.path}/{path}", body)
+
+    def timed(self, label, status, method, path, body=None, caller=None, most_seconds=None):
+        """Like `expect`, but prints how long the reply took, and fails if that's too long."""
+        began = time.monotonic()
+        answer = (caller or self.designer).expect(status, method, f"{self.path}/{path}", body)
+        seconds = time.monotonic() - began
+        print(f"{label} took {seconds:.2f} s")
+        assert seconds < (most_seconds or self.most_seconds), (label, seconds)
+        return answer
+
+    def send(self, field, items, per_request):
+        """Sends one of the four lists of edits to assignments and cues, a part at a time."""
+        for at in range(0, len(items), per_request):
+            self.timed(field, 204, "PATCH", "assignments", {field: items[at : at + per_request]})
+
+    def read_pages(self, path, most_pages, caller=None):
+        pages, query = [], ""
+        while not pages or "next" in pages[-1]:
+            assert len(pages) < most_pages, "the pages don't end"
+            pages.append(self.timed(f"page {len(pages) + 1} of {path}", 200, "GET", path + query, caller=caller))
+            query = f"{'&' if '?' in path else '?'}after={pages[-1].get('next')}"
+        return pages
+
+
 def assignment(scene, actor, garment):
     return {"scene_id": scene, "actor_id": actor, "garment_id": garment}
 

@@ -320,17 +320,18 @@ pub check View { production_id: Int }
 // Postgres expects a production that's newer than its statistics to have one row in each table, and
 // would join two by comparing every pair of rows. So the rest of the transaction joins by hashing
 // or sorting. A join that can't would look so costly that Postgres stopped to compile it, if `jit`
-// were on.
-fn View.open(edit tx: Tx, production_id: Int) -> View {
+// were on. Call this wherever a View is made.
+fn turn_off_nested_loops_and_jit(edit tx: Tx) {
   _ = tx.one<Text>(
     "select set_config('enable_nestloop', 'off', true) || set_config('jit', 'off', true)"
   )
-  View { production_id }
 }
 
 pub fn view_production(edit tx: Tx, member: Member, id: Int) -> View {
   found = tx.one<Int>("select id from {productions(member)} where id = {id}")
-  View.open(edit tx, error.found(found))
+  view = View { production_id: error.found(found) }
+  turn_off_nested_loops_and_jit(edit tx)
+  view
 }
 
 // Permission to edit one production's plan. Nobody else can until the transaction ends.
@@ -339,7 +340,9 @@ pub check Revision { pub readonly view: View }
 // package.stet lets only plan.stet call this.
 pub fn lock_production(edit tx: Tx, designer: Designer, id: Int) -> Revision {
   locked = tx.one<Int>("select id from {productions_to_edit(designer)} where id = {id} for update")
-  Revision { view: View.open(edit tx, error.found(locked)) }
+  view = View { production_id: error.found(locked) }
+  turn_off_nested_loops_and_jit(edit tx)
+  Revision { view }
 }
 
 pub type Scenes {}

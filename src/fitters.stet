@@ -14,8 +14,8 @@ pub fn add_routes(edit router: http.Router<Text>) {
   routes.add_write(edit router, "PUT /actors/:actor/fitters", set_fitters)
 }
 
-data Fitter is Json, Row { id: Int, name: Text }
-data Fitters is Json { fitters: List<Fitter> }
+data ListedFitter is Json, Row { id: Int, name: Text }
+data Fitters is Json { fitters: List<ListedFitter> }
 
 fn list_fitters(member: Member, edit tx: Tx, actor: Int) -> http.Response {
   _ = error.found(tx.one<Int>("select id from {access.actors(member)} where id = {actor}"))
@@ -23,8 +23,8 @@ fn list_fitters(member: Member, edit tx: Tx, actor: Int) -> http.Response {
   http.json_of(200, Fitters { fitters }).header("etag", version_of(fitters).etag())
 }
 
-fn fitters_of(edit tx: Tx, member: Member, actor: Int) -> List<Fitter> {
-  tx.all<Fitter>("""
+fn fitters_of(edit tx: Tx, member: Member, actor: Int) -> List<ListedFitter> {
+  tx.all<ListedFitter>("""
     select account.id, account.name
     from {access.actor_fitters(member)} join {access.colleagues(member)} on account.id = fitter_id
     where actor_id = {actor} order by position
@@ -32,7 +32,7 @@ fn fitters_of(edit tx: Tx, member: Member, actor: Int) -> List<Fitter> {
 }
 
 // It's a hash so that a long list's tag still fits in a header.
-fn version_of(fitters: [Fitter]) -> http.Version {
+fn version_of(fitters: [ListedFitter]) -> http.Version {
   http.Version { tag: codec.hex(sha256.sha256(json.encode(fitters.map(fitter => fitter.id)))) }
 }
 

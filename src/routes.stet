@@ -67,14 +67,13 @@ fn run_write<W: Caller<Text>, A: record of Input + TakesNames, R: Reply + Owned 
   caller = access.admit<W>(call, edit tx)
 
   // The claims in main.stet know one run of a handler as a call of `db.wrapped`.
-  reply = db.wrapped(
-    edit tx,
-    (edit same: Tx) => handler(caller, edit same, ..checked_inputs<W.By, A>(call)),
-  )
-  shown = kept_replies.rows_shown(reply)
-  response = reply.respond()
+  db.wrapped(edit tx, (edit same: Tx) => {
+    reply = handler(caller, edit same, ..checked_inputs<W.By, A>(call))
+    shown = kept_replies.rows_shown(reply)
+    response = reply.respond()
 
-  // Only a failure rolls the transaction back.
-  if response.status >= 400 { fail error.new(response.status) }
-  retries.Outcome { response, shown, rank: caller.rank() }
+    // Only a failure rolls the transaction back.
+    if response.status >= 400 { fail error.new(response.status) }
+    retries.Outcome { response, shown, rank: caller.rank() }
+  })
 }

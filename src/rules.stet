@@ -331,13 +331,17 @@ proof fn giver_keeps_up(plan: [Appearance], at: Int, time: Int) {
   giver_keeps_up(plan, at, time - 1)
 }
 
-// Likewise, stepping on to a moment when something comes free for the receiver.
-proof fn receiver_keeps_up(plan: [Appearance], at: Int, time: Int) {
-  require has_time_for_every_change(plan), 0 <= at < plan.size, time <= 604_801
-  claim time_to_receive(plan, at, time) <= max(plan[at].enters - time, 0)
-  decreases 604_801 - time
+// The largest value of Seconds, so nobody exits later.
+const last_exit = 604_800
 
-  if time > 604_800 { return }
+// Likewise, stepping on to a moment when something comes free for the receiver. That ends one
+// second after `last_exit`, when nothing can still be held.
+proof fn receiver_keeps_up(plan: [Appearance], at: Int, time: Int) {
+  require has_time_for_every_change(plan), 0 <= at < plan.size, time <= last_exit + 1
+  claim time_to_receive(plan, at, time) <= max(plan[at].enters - time, 0)
+  decreases last_exit + 1 - time
+
+  if time > last_exit { return }
 
   freed = plan[at].garments.first_where(garment => {
     is_held_until(plan, garment, at, time) and not is_held_until(plan, garment, at, time + 1)

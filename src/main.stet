@@ -91,7 +91,7 @@ fn add_routes_that_take_retries(edit router: http.Router<Text>) {
 
   // These work through a production's whole plan. This limit is on the server's own computing, and
   // not on waiting for Postgres, which only counts toward a request's 30 s. With the largest plans,
-  // adding assignments has taken about 2 s in all, and moving the fullest scene about 16 s.
+  // adding assignments has taken about 2 s in all, and moving the fullest scene 16 to 24 s.
   router.with(http.Options { cpu: 5s }, group => {
     scenes.add_routes(edit group)
     garments.add_routes(edit group)
